@@ -1,0 +1,19 @@
+import ./row { row_size }
+
+test "every word is in capitals, fits the row, and is listed once" {
+  expect all.size > 5800 and Set.of(all).size == all.size
+  for word in all {
+    expect shortest_word <= word.size <= row_size
+    expect word.bytes.all(letter => letter is 'A'..='Z')
+    expect is_built_in(word)
+  }
+}
+
+test "nothing else is a word" {
+  expect not is_built_in(each("", "A", "AT", "GLAZ", "GLAZEDX", "glazed", "ZZZ"))
+}
+
+expect found_in("PLATES") == ["PLATES", "PLATE", "LATE", "ATE"]
+expect found_in("XQZJAM") == ["JAM"]
+expect found_in("TEATEA") == ["TEAT", "TEA", "EAT", "ATE"]
+expect found_in("MAJXQZ").is_empty()
