@@ -81,6 +81,8 @@ pub fn Row.shows(self, word: Str) -> Bool { @tops().contains(word) }
 
 pub fn Row.is_burnt(self) -> Bool { @doughnuts.any(doughnut => doughnut.is_burnt()) }
 
+pub fn Row.is_golden(self) -> Bool { @doughnuts.all(doughnut => doughnut.is_golden()) }
+
 // Turns a run over, which reverses its order and brings up its hidden faces.
 fn Row.turned(self, run: Run) -> Row {
   doughnuts = List.filled_by(row_size, place => {
