@@ -1,0 +1,137 @@
+// One batch as it's cooked: the flips so far, and the words that have been sold.
+import ./batch { Batch }
+import ./prices { Demand }
+import ./row { Row, Run, is_same_doughnut, row_size }
+import ./words
+
+// A word, the run that shows it, and its price there.
+pub data Sale { key word: Text, run: Run, demand: Demand, cents: Int }
+
+pub type Game {
+  pub readonly batch: Batch,
+  pub readonly row: Row,
+  pub readonly flips: List<Run> = [],
+  pub readonly sales: List<Sale> = [],
+}
+  // Each of the batch's doughnuts is in the row once, with the two letters that it began with.
+  claim every doughnut in @row.doughnuts {
+    is_same_doughnut(doughnut, @batch.start.doughnuts[doughnut.id])
+  }
+  claim every a in 0..row_size {
+    every b in 0..a { @row.doughnuts[a].id != @row.doughnuts[b].id }
+  }
+  // Every move has browned every doughnut once, on one face or the other.
+  claim every doughnut in @row.doughnuts {
+    doughnut.top.shade + doughnut.under.shade == @flips.size
+  }
+  // Only built-in words are sold, and none of them twice.
+  claim every sale in @sales { words.is_built_in(sale.word) }
+  claim every a in 0..@sales.size {
+    every b in 0..a { @sales[a].word != @sales[b].word }
+  }
+
+pub fn Game.new(take batch: Batch) -> Game { Game { row: batch.start, batch } }
+
+// Makes a move, unless something has burnt, which ends the cooking.
+pub fn Game.flip(edit self, run: Run) -> ignorable Bool {
+  claim result == not (old @row).is_burnt()
+  claim if result {
+    @row == (old @row).flipped(run) and @flips == old @flips + [run]
+  }
+
+  claim if result { @sales == old @sales } else { identical(self, old self) }
+
+  if @row.is_burnt() { return false }
+  @row = @row.flipped(run)
+  @flips.push(run)
+  true
+}
+
+pub fn Game.has_sold(self, word: Str) -> Bool { @sales.any(sale => sale.word == word) }
+
+// What this word would sell for now, or none if it can't be sold.
+fn Game.offer_for(self, word: Str) -> Sale? {
+  if word.is_empty() or not words.is_built_in(word) or @has_sold(word) { return none }
+  first = try @row.tops().find_bytes(word)
+  run = Run { first, last: first + word.size - 1 }
+  demand = @demand_for(word)
+  Sale { word, run, demand, cents: prices.for_word(@row.doughnuts[run.first..=run.last], demand) }
+}
+
+fn Game.demand_for(self, word: Str) -> Demand {
+  if word == @batch.featured {
+    :featured
+  } else if @batch.sides.has(word) {
+    :side
+  } else {
+    :passing
+  }
+}
+
+// Every word that can be sold now, longest first.
+pub fn Game.offers(self) -> List<Sale> {
+  words.found_in(@row.tops()).filter_map(word => @offer_for(word))
+}
+
+// Selling isn't a move, so the doughnuts stay where they are and nothing browns.
+pub fn Game.sell(edit self, word: Str) -> ignorable Bool {
+  spec is_for_sale = not word.is_empty() and words.is_built_in(word) and old @row.shows(word)
+  claim result == (is_for_sale and not old @has_sold(word))
+  claim if result { @has_sold(word) and @word_cents() > old @word_cents() }
+  claim if not result { identical(self, old self) }
+  claim every sale in old @sales { @sales.has(sale) }
+  claim @row == old @row and @flips == old @flips
+
+  sale = @offer_for(word) else return false
+  @sales.push(sale)
+  true
+}
+
+pub fn Game.sell_all(edit self) {
+  for offer in @offers() { @sell(offer.word) }
+}
+
+pub fn Game.word_cents(self) -> Int { @sales.sum(sale => sale.cents) }
+
+// The tips that the doughnuts would earn if they were served now.
+pub fn Game.tip_cents(self) -> Int {
+  @row.doughnuts.sum(doughnut => prices.finish_of(doughnut).cents)
+}
+
+pub fn Game.takings(self) -> Int { @word_cents() + @tip_cents() }
+
+// Each goal is worth a star.
+pub type Goal = featured | sides | golden
+
+pub fn Game.has_met(self, goal: Goal) -> Bool {
+  if @row.is_burnt() { return false }
+  match goal {
+    :featured => @has_sold(@batch.featured)
+    :sides => @batch.sides.all(side => @has_sold(side))
+    :golden => @row.is_golden()
+  }
+}
+
+// The other goals count only once the featured word has been sold.
+pub fn Game.stars(self) -> Int {
+  claim 0 <= result <= 3
+  claim (result > 0) == (@has_sold(@batch.featured) and not @row.is_burnt())
+  claim (result == 3) == (@batch.orders().all(word => @has_sold(word)) and @row.is_golden())
+
+  if not @has_met(:featured) { return 0 }
+  1 + (if @has_met(:sides) { 1 } else { 0 }) + (if @has_met(:golden) { 1 } else { 0 })
+}
+
+// The chef follows the first flips of the recipe, and sells each word as soon as it shows.
+pub fn cooked_by_chef(batch: Batch, flips: Size) -> Game {
+  require flips <= batch.recipe.size
+
+  var game = Game(batch)
+  game.sell_all()
+  for run in batch.recipe[..flips] {
+    game.flip(run)
+    game.sell_all()
+  }
+
+  game
+}
