@@ -1,4 +1,5 @@
 // The row of doughnuts in the channel, and what a flip does to it.
+import json { Json }
 
 pub const row_size = 6
 
@@ -34,6 +35,7 @@ pub spec fn is_same_doughnut(a: Doughnut, b: Doughnut) -> Bool {
 
 // An unbroken run of places, with both of its ends.
 pub data Run { first: Place, last: Place } where first <= last
+pub Run is Json
 
 pub fn Run.between(a: Place, b: Place) -> Run { Run { first: min(a, b), last: max(a, b) } }
 

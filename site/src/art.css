@@ -1,0 +1,14 @@
+.face { --ink: var(--cocoa); }
+.shade-0 { --crust: #fdf3dc; }
+.shade-1 { --crust: #fae5b4; }
+.shade-2 { --crust: #f7d58c; }
+.shade-3 { --crust: #f4b73f; }
+.shade-4 { --crust: #e49a2c; }
+.shade-5 { --crust: #b2621c; --ink: var(--cream); }
+.shade-6 { --crust: #2b1a14; --ink: #b9a59a; }
+
+.crust { fill: var(--crust); stroke: #4a2208; stroke-width: 2; }
+.seam { stroke: #fff3d6; stroke-width: 7; stroke-linecap: round; }
+.sugar { stroke: #fff; stroke-width: 4.5; stroke-linecap: round; opacity: 0.9; }
+.cracks { fill: none; stroke: var(--ember); stroke-width: 2.5; stroke-linecap: round; }
+.letter { fill: var(--ink); font-size: 44px; font-weight: 800; text-anchor: middle; }

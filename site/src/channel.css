@@ -1,0 +1,26 @@
+.channel { display: block; width: 100%; user-select: none; -webkit-user-select: none; }
+
+.bubble { fill: none; stroke: #ffd884; stroke-width: 1.5; opacity: 0; animation: rise linear infinite; }
+@keyframes rise {
+  20%, 90% { opacity: 0.5; }
+  to { translate: 0 -170px; }
+}
+
+.surface { animation: flow 3s linear infinite; }
+.tint { fill: #d9820f; opacity: 0.2; }
+.ripple { fill: none; stroke: #ffd884; stroke-width: 3; opacity: 0.85; }
+@keyframes flow { from { translate: -72px 0; } }
+
+.pip { fill: #00000038; stroke: #fff6e380; stroke-width: 1.5; }
+.pip.golden { stroke: #ffc94db0; }
+.pip.lit { fill: var(--cream); }
+.pip.lit.golden { fill: var(--gold); }
+.under-gauge .pip.lit.last { fill: var(--ember); stroke: var(--ember); }
+
+.rail { fill: #2a1103; }
+.paddle { --metal: #aeb9bb; }
+.paddle.held { --metal: var(--icing); }
+.paddle rect { transition: x 0.14s, width 0.14s, fill 0.14s; }
+.blade { fill: var(--metal); }
+.stem { fill: #6f7b7e; }
+.slot { fill: #0005; }

@@ -1,0 +1,90 @@
+// The picture of the channel of oil, with the doughnuts and the paddle in it.
+import ./art
+import ./layout { height, middle_of, oil_level, pitch, width }
+import ./paddle
+import ./row { Face, Row, Run, burnt_shade, golden_shade }
+
+const gauge_offset = art.radius + 17.0
+
+pub view Channel(row: Row) {
+  <svg
+    class="channel"
+    viewBox="0 0 {width} {height}"
+    role="img"
+    aria-label="The row reads {row.tops()}"
+  >
+    <art.Shading/>
+    <Oil/>
+    <Paddle run={paddle.run} is_held={paddle.anchor is not none}/>
+    <g class="doughnuts">
+      for place, doughnut in row.doughnuts {
+        <g class="doughnut" transform="translate({middle_of(place)} {oil_level})">
+          <art.Ring doughnut={doughnut}/>
+          <g class="top-gauge" transform="translate(0 {-gauge_offset})">
+            <Gauge face={doughnut.top}/>
+          </g>
+          <g class="under-gauge" transform="translate(0 {gauge_offset})">
+            <Gauge face={doughnut.under}/>
+          </g>
+        </g>
+      }
+    </g>
+    <Surface/>
+  </svg>
+}
+
+view Oil() {
+  <linearGradient id="oil" x2="0" y2="1">
+    <stop offset="0" stop-color="#9c5208"/>
+    <stop offset="0.45" stop-color="#6b3005"/>
+    <stop offset="1" stop-color="#471d04"/>
+  </linearGradient>
+  <rect y={oil_level} width={width} height={height - oil_level} fill="url(#oil)"/>
+  for i in 0..28 {
+    <circle
+      class="bubble"
+      cx={12 + (i * 131) % 840}
+      cy={height}
+      r={2 + i % 4}
+      style.animation-delay="{-i * 370}ms"
+      style.animation-duration="{2200 + (i * 290) % 1700}ms"
+    />
+  }
+}
+
+// The near side of the oil, which tints whatever is under it.
+view Surface() {
+  ripples = "q18-7 36 0t36 0".repeat(13)
+
+  <g class="surface">
+    <path class="tint" d="M0 {oil_level}{ripples}V{height}H0Z"/>
+    <path class="ripple" d="M0 {oil_level}{ripples}"/>
+  </g>
+}
+
+// A pip for each shade that a face can take without burning.
+view Gauge(face: Face) {
+  for shade in 1..burnt_shade {
+    <circle
+      class="pip"
+      class.golden={shade >= golden_shade}
+      class.lit={shade <= face.shade}
+      class.last={face.shade >= burnt_shade - 1}
+      cx={(shade - 3) * 19}
+      r={if shade >= golden_shade { 7 } else { 5 }}
+    />
+  }
+}
+
+view Paddle(run: Run, is_held: Bool) {
+  left = F64(run.first) * pitch + 12.0
+  length = F64(run.last - run.first + 1) * pitch - 24.0
+  top = oil_level + 106.0
+
+  <rect class="rail" y={height - 16.0} width={width} height="6"/>
+  <g class="paddle" class.held={is_held}>
+    <rect class="stem" x={left + length / 2.0 - 9.0} y={top} width="18" height="60" rx="5"/>
+    <rect class="blade" x={left} y={top} width={length} height="20" rx="10"/>
+    <rect class="slot" x={left + 20.0} y={top + 8.0} width={length - 40.0} height="4" rx="2"/>
+  </g>
+}

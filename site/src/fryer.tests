@@ -1,0 +1,40 @@
+import test_tabs { css, open_tab, wait }
+import ./playing { flip, gauges, tops, undersides }
+
+with test_tabs
+
+test "a flip reverses the run, shows its hidden faces, and browns what's in the oil" {
+  tab = open_tab("/")
+  expect tops(tab) == "BSRTED" and undersides(tab) == "ZALGMO"
+  expect gauges(tab) == "0/0 0/0 0/0 0/0 0/0 0/0"
+  flip(tab, 1, 4)
+  expect tops(tab) == "GLAZED" and undersides(tab) == "TRSBMO"
+  flip(tab, 5, 4)
+  expect tops(tab) == "GLAMBD" and undersides(tab) == "TRSEZO"
+  expect gauges(tab) == "0/2 0/2 0/2 1/1 1/1 0/2"
+  expect tab.count(css(".channel .under .shade-2")) == 4
+  expect tab.count(css(".channel .top .shade-1")) == 2
+}
+
+test "repeating a flip restores the order and the faces, but not the browning" {
+  tab = open_tab("/")
+  flip(tab, 2, 5)
+  flip(tab, 2, 5)
+  expect tops(tab) == "BSRTED" and undersides(tab) == "ZALGMO"
+  expect gauges(tab) == "0/2 1/1 1/1 1/1 1/1 0/2"
+}
+
+test "the cooking stops when a face burns" {
+  tab = open_tab("/")
+  for _ in 0..5 { flip(tab, 1, 5) }
+  expect tab.is_enabled("Doughnut 1") and tab.count(css(".cracks")) == 0
+  flip(tab, 1, 5)
+  expect tab.is_disabled("Doughnut 1") and tab.count(css(".cracks")) == 1
+}
+
+test "the batch is still in the oil after a reload" {
+  tab = open_tab("/")
+  flip(tab, 1, 4)
+  tab.reload()
+  expect tops(tab) == "GLAZED" and gauges(tab) == "0/1 0/1 0/1 0/1 0/1 0/1"
+}

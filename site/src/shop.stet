@@ -1,0 +1,17 @@
+// The page's state, which is saved as it changes, and everything that the player can do to it.
+import storage
+import ./row { Run }
+import ./session { Session }
+
+live saved = storage.slot("session", Session {})
+
+pub live pick = @saved.value.pick
+pub live batch = @pick.batch()
+pub live game = @saved.value.play(@batch)
+
+pub live can_flip = not @game.row.is_burnt()
+
+pub fn flip(run: Run) {
+  if not @can_flip { return }
+  @saved.change(it => it.steps.push(:flip(run)))
+}
