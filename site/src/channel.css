@@ -1,4 +1,11 @@
-.channel { display: block; width: 100%; user-select: none; -webkit-user-select: none; }
+.channel {
+  display: block;
+  width: 100%;
+  cursor: pointer;
+  touch-action: none;
+  user-select: none;
+  -webkit-user-select: none;
+}
 
 .bubble { fill: none; stroke: #ffd884; stroke-width: 1.5; opacity: 0; animation: rise linear infinite; }
 @keyframes rise {
@@ -24,3 +31,8 @@
 .blade { fill: var(--metal); }
 .stem { fill: #6f7b7e; }
 .slot { fill: #0005; }
+
+.preview rect { fill: var(--icing); transition: x 0.14s, width 0.14s; }
+.preview.burns rect { fill: var(--ember); }
+.preview text { fill: #fff6e3a0; font-size: 40px; font-weight: 800; text-anchor: middle; }
+.preview text.moved { fill: var(--cocoa); }

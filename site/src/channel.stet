@@ -1,21 +1,23 @@
 // The picture of the channel of oil, with the doughnuts and the paddle in it.
 import ./art
 import ./layout { height, middle_of, oil_level, pitch, width }
-import ./paddle
 import ./row { Face, Row, Run, burnt_shade, golden_shade }
 
 const gauge_offset = art.radius + 17.0
 
-pub view Channel(row: Row) {
+// While the paddle is held, the picture also shows what flipping its run would do.
+pub view Channel(row: Row, paddle: Run, is_held: Bool, ...svg) {
   <svg
     class="channel"
     viewBox="0 0 {width} {height}"
     role="img"
     aria-label="The row reads {row.tops()}"
+    ...
   >
     <art.Shading/>
     <Oil/>
-    <Paddle run={paddle.run} is_held={paddle.anchor is not none}/>
+    <Paddle run={paddle} is_held={is_held}/>
+    if is_held { <Preview row={row.flipped(paddle)} run={paddle}/> }
     <g class="doughnuts">
       for place, doughnut in row.doughnuts {
         <g class="doughnut" transform="translate({middle_of(place)} {oil_level})">
@@ -86,5 +88,20 @@ view Paddle(run: Run, is_held: Bool) {
     <rect class="stem" x={left + length / 2.0 - 9.0} y={top} width="18" height="60" rx="5"/>
     <rect class="blade" x={left} y={top} width={length} height="20" rx="10"/>
     <rect class="slot" x={left + 20.0} y={top + 8.0} width={length - 40.0} height="4" rx="2"/>
+  </g>
+}
+
+// The letters that would show after a flip, each above the place that it would have.
+view Preview(row: Row, run: Run) {
+  left = F64(run.first) * pitch + 24.0
+  length = F64(run.last - run.first + 1) * pitch - 48.0
+
+  <g class="preview" class.burns={row.is_burnt()}>
+    <rect x={left} y="14" width={length} height="56" rx="28"/>
+    for place, doughnut in row.doughnuts key place {
+      <text class.moved={run.has(place)} x={middle_of(place)} y="56">
+        "{Char(doughnut.top.letter)}"
+      </text>
+    }
   </g>
 }

@@ -1,19 +1,30 @@
 // The fryer: the channel of oil, and a numbered knob under each doughnut.
 import ./channel { Channel }
+import ./layout
 import ./paddle
-import ./row { Doughnut, Face }
+import ./row { Doughnut, Face, Place }
 import ./shop
 
 pub view Fryer() {
   <section class="fryer" aria-label="Fryer">
-    <div class="glass"><Channel row={shop.game.row}/></div>
+    <div class="glass">
+      <Channel
+        row={shop.game.row}
+        paddle={paddle.run}
+        is_held={paddle.is_held}
+        on.pointerdown={if event.button == 0 { paddle.press(event.id, place_of(event)) }}
+        on.pointermove={paddle.slide(event.id, place_of(event))}
+        on.pointerup={if is_near(event) { paddle.release(event.id) } else { paddle.lose(event.id) }}
+        on.pointercancel={paddle.lose(event.id)}
+      />
+    </div>
     <div class="knobs">
       for place, doughnut in shop.game.row.doughnuts key place {
         <button
           class="plain knob"
           aria-label="Doughnut {place + 1}"
           aria-description={describe(doughnut)}
-          aria-pressed={paddle.anchor == place}
+          aria-pressed={paddle.is_anchored_at(place)}
           disabled={not shop.can_flip}
           on.click={paddle.choose(place)}
           on.focus={paddle.aim_at(place)}
@@ -24,6 +35,14 @@ pub view Fryer() {
       }
     </div>
   </section>
+}
+
+fn place_of(event: PointerEvent) -> Place { layout.place_at(event.x / event.width) }
+
+// Letting go well above or below the channel calls the flip off.
+fn is_near(event: PointerEvent) -> Bool {
+  margin = 60.0
+  return -margin <= event.y <= event.height + margin
 }
 
 fn describe(doughnut: Doughnut) -> Text {

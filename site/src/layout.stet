@@ -7,3 +7,10 @@ pub const height = 350.0
 pub const oil_level = 178.0
 
 pub fn middle_of(place: Place) -> F64 { (F64(place) + 0.5) * pitch }
+
+// The place that's nearest to a point this far across the picture, from 0 to 1.
+pub fn place_at(across: F64) -> Place {
+  (across * F64(row_size)).floor().to_int_clamped(0, row_size - 1)
+}
+
+expect [-0.3, 0.0, 0.16, 0.17, 0.99, 1.4].map(place_at) == [0, 0, 0, 1, 5, 5]

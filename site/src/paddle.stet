@@ -1,25 +1,64 @@
-// Where the paddle is. A run is chosen by its two ends, and choosing the second end flips it.
+// Where the paddle is. A run is chosen by its two ends, with one drag or with two presses.
 import ./row { Place, Run }
 import ./shop
 
 // The end that has been chosen, if any.
-pub var anchor: Place? = none
+var anchor: Place? = none
 
 // The place that's being pointed at, which will be the next end.
 var aim: Place = 0
 
+// The pointer that's down in the channel, and whether that same press chose the first end.
+data Grip { pointer: Int, is_first_press: Bool }
+
+var grip: Grip? = none
+
+pub live is_held = @anchor is not none and shop.can_flip
 pub live run = Run.between(@anchor else @aim, @aim)
 
-pub fn aim_at(place: Place) { @aim = place }
+pub fn is_anchored_at(place: Place) -> Bool { @anchor == place }
 
+pub fn aim_at(place: Place) {
+  if @grip is none { @aim = place }
+}
+
+// Chooses an end by its knob. The second end makes the flip.
 pub fn choose(place: Place) {
-  if not shop.can_flip { return }
+  if not shop.can_flip or @grip is not none { return }
   @aim = place
-  if @anchor is none {
-    @anchor = place
-    return
-  }
+  if @anchor is none { @anchor = place } else { flip_run() }
+}
 
-  shop.flip(@run)
+pub fn press(pointer: Int, place: Place) {
+  if not shop.can_flip or @grip is not none { return }
+  @grip = Grip { pointer, is_first_press: @anchor is none }
+  @anchor = @anchor else place
+  @aim = place
+}
+
+pub fn slide(pointer: Int, place: Place) {
+  if @grip is none or @grip?.pointer == pointer { @aim = place }
+}
+
+// A first press that never left its doughnut has chosen only one end, so it waits for the other.
+pub fn release(pointer: Int) {
+  held = @grip else return
+  if held.pointer != pointer { return }
+  @grip = none
+  if not held.is_first_press or @anchor != @aim { flip_run() }
+}
+
+// Ends this pointer's gesture without a flip.
+pub fn lose(pointer: Int) {
+  if @grip?.pointer == pointer { put_down() }
+}
+
+pub fn put_down() {
   @anchor = none
+  @grip = none
+}
+
+fn flip_run() {
+  shop.flip(@run)
+  put_down()
 }
