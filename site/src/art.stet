@@ -12,7 +12,7 @@ const half_ring =
 
 // `angle` is how many degrees it's turned by. Its letters stay upright, so that they can be read.
 pub view Ring(doughnut: Doughnut, angle: F64 = 0.0) {
-  <g class="ring" transform="rotate({angle})">
+  <g class="ring" class.at-rest={angle == 0.0} transform="rotate({angle})">
     <g class="under" transform="rotate(180)">
       <Half face={doughnut.under} angle={angle + 180.0}/>
     </g>

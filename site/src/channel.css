@@ -18,6 +18,16 @@
 .ripple { fill: none; stroke: #ffd884; stroke-width: 3; opacity: 0.85; }
 @keyframes flow { from { translate: -72px 0; } }
 
+.drop { fill: #ffd884; }
+
+.bob { animation: bob 2.3s ease-in-out infinite alternate; }
+@keyframes bob {
+  from { translate: 0 -2px; rotate: -1.5deg; }
+  to { translate: 0 2px; rotate: 1.5deg; }
+}
+
+.gauge { transition: opacity 0.3s; }
+.in-air .gauge { opacity: 0; transition: none; }
 .pip { fill: #00000038; stroke: #fff6e380; stroke-width: 1.5; }
 .pip.golden { stroke: #ffc94db0; }
 .pip.lit { fill: var(--cream); }

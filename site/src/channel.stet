@@ -1,7 +1,8 @@
 // The picture of the channel of oil, with the doughnuts and the paddle in it.
 import ./art
 import ./layout { height, middle_of, oil_level, pitch, width }
-import ./row { Face, Row, Run, burnt_shade, golden_shade }
+import ./row { Doughnut, Face, Place, Row, Run, burnt_shade, golden_shade }
+import ./tumble { Tumble }
 
 const gauge_offset = art.radius + 17.0
 
@@ -16,23 +17,57 @@ pub view Channel(row: Row, paddle: Run, is_held: Bool, ...svg) {
   >
     <art.Shading/>
     <Oil/>
-    <Paddle run={paddle} is_held={is_held}/>
+    if tumble.current is some(swing) and not is_held {
+      <Paddle run={swing.run} is_held={true} lift={swing.height()}/>
+    } else {
+      <Paddle run={paddle} is_held={is_held}/>
+    }
     if is_held { <Preview row={row.flipped(paddle)} run={paddle}/> }
     <g class="doughnuts">
-      for place, doughnut in row.doughnuts {
-        <g class="doughnut" transform="translate({middle_of(place)} {oil_level})">
-          <art.Ring doughnut={doughnut}/>
-          <g class="top-gauge" transform="translate(0 {-gauge_offset})">
-            <Gauge face={doughnut.top}/>
-          </g>
-          <g class="under-gauge" transform="translate(0 {gauge_offset})">
-            <Gauge face={doughnut.under}/>
-          </g>
-        </g>
-      }
+      for place, doughnut in row.doughnuts { <Floating doughnut={doughnut} place={place}/> }
     </g>
     <Surface/>
+    if tumble.current is some(swing) { <Splash swing={swing}/> }
   </svg>
+}
+
+view Floating(doughnut: Doughnut, place: Place) {
+  pose = tumble.pose(place, tumble.current)
+  is_in_air = tumble.current is some(swing) and swing.run.has(place)
+
+  <g class="doughnut" class.in-air={is_in_air}>
+    <g transform="translate({pose.x} {pose.y})">
+      <g class="bob" style.animation-delay="{-doughnut.id * 770}ms">
+        <art.Ring doughnut={as_drawn(doughnut, tumble.current)} angle={pose.angle}/>
+      </g>
+    </g>
+    <g class="gauge top-gauge" transform="translate({middle_of(place)} {oil_level - gauge_offset})">
+      <Gauge face={doughnut.top}/>
+    </g>
+    <g
+      class="gauge under-gauge"
+      transform="translate({middle_of(place)} {oil_level + gauge_offset})"
+    >
+      <Gauge face={doughnut.under}/>
+    </g>
+  </g>
+}
+
+// The undersides take their new shade only once the flip has landed.
+fn as_drawn(doughnut: Doughnut, swing: Tumble?) -> Doughnut {
+  if swing?.is_backward != false { return copy doughnut }
+  Doughnut { ..doughnut, under: Face { ..doughnut.under, shade: max(doughnut.under.shade - 1, 0) } }
+}
+
+// Drops of oil that a flip throws up.
+view Splash(swing: Tumble) {
+  left = F64(swing.run.first) * pitch
+
+  for i in 0..(swing.run.last - swing.run.first + 1) * 5 {
+    x = left + F64(i) * pitch / 5.0 + 14.0 + F64(i * 7 % 5 - 2) * 18.0 * swing.progress
+    y = oil_level - F64(50 + i * 37 % 70) * swing.height()
+    <circle class="drop" cx={x} cy={y} r={F64(3 + i % 3) * swing.height()}/>
+  }
 }
 
 view Oil() {
@@ -78,14 +113,21 @@ view Gauge(face: Face) {
   }
 }
 
-view Paddle(run: Run, is_held: Bool) {
+view Paddle(run: Run, is_held: Bool, lift: F64 = 0.0) {
   left = F64(run.first) * pitch + 12.0
   length = F64(run.last - run.first + 1) * pitch - 24.0
-  top = oil_level + 106.0
+  top = oil_level + 106.0 - 50.0 * lift
 
   <rect class="rail" y={height - 16.0} width={width} height="6"/>
   <g class="paddle" class.held={is_held}>
-    <rect class="stem" x={left + length / 2.0 - 9.0} y={top} width="18" height="60" rx="5"/>
+    <rect
+      class="stem"
+      x={left + length / 2.0 - 9.0}
+      y={top}
+      width="18"
+      height={height - 6.0 - top}
+      rx="5"
+    />
     <rect class="blade" x={left} y={top} width={length} height="20" rx="10"/>
     <rect class="slot" x={left + 20.0} y={top + 8.0} width={length - 40.0} height="4" rx="2"/>
   </g>

@@ -12,6 +12,8 @@ test "a flip reverses the run, shows its hidden faces, and browns what's in the 
   flip(tab, 5, 4)
   expect tops(tab) == "GLAMBD" and undersides(tab) == "TRSEZO"
   expect gauges(tab) == "0/2 0/2 0/2 1/1 1/1 0/2"
+  expect tab.count(css(".channel .under .shade-2")) == 0
+  wait(1s)
   expect tab.count(css(".channel .under .shade-2")) == 4
   expect tab.count(css(".channel .top .shade-1")) == 2
 }
@@ -29,6 +31,7 @@ test "the cooking stops when a face burns" {
   for _ in 0..5 { flip(tab, 1, 5) }
   expect tab.is_enabled("Doughnut 1") and tab.count(css(".cracks")) == 0
   flip(tab, 1, 5)
+  wait(1s)
   expect tab.is_disabled("Doughnut 1") and tab.count(css(".cracks")) == 1
 }
 
@@ -37,4 +40,15 @@ test "the batch is still in the oil after a reload" {
   flip(tab, 1, 4)
   tab.reload()
   expect tops(tab) == "GLAZED" and gauges(tab) == "0/1 0/1 0/1 0/1 0/1 0/1"
+}
+
+test "a flip that's made while another is in the air isn't lost" {
+  tab = open_tab("/")
+  flip(tab, 1, 4)
+  wait(200ms)
+  expect tab.count(css(".in-air")) == 4
+  flip(tab, 4, 5)
+  expect tab.count(css(".in-air")) == 2
+  wait(1s)
+  expect tab.count(css(".in-air")) == 0 and tops(tab) == "GLAMBD"
 }

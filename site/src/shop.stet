@@ -1,5 +1,6 @@
 // The page's state, which is saved as it changes, and everything that the player can do to it.
 import storage
+import ./tumble
 import ./row { Run }
 import ./session { Session }
 
@@ -14,4 +15,5 @@ pub live can_flip = not @game.row.is_burnt()
 pub fn flip(run: Run) {
   if not @can_flip { return }
   @saved.change(it => it.steps.push(:flip(run)))
+  tumble.play(run)
 }
