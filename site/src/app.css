@@ -26,4 +26,18 @@
 
 h1 { margin: 0; font-size: clamp(1.1rem, 4.4vw, 1.9rem); font-style: italic; white-space: nowrap; }
 
-main { max-width: 900px; margin: 0 auto; padding: 0 8px 24px; }
+main {
+  display: grid;
+  grid-template-columns: minmax(0, 1fr) 290px;
+  align-items: start;
+  gap: 24px;
+  max-width: 1204px;
+  margin: 0 auto;
+  padding: 0 12px 20px;
+}
+
+.kitchen { display: grid; grid-template-columns: minmax(0, 1fr); gap: 14px; }
+
+@media (max-width: 900px) {
+  main { grid-template-columns: minmax(0, 1fr); gap: 14px; padding-inline: 6px; }
+}

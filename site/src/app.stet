@@ -1,8 +1,19 @@
+import ./counter { Counter }
 import ./fryer { Fryer }
+import ./orders { Orders }
+import ./shop
+import ./till { Till }
 
 view Page() {
   <div class="shop light">
     <header class="awning"><h1>"Two-Sided Doughnuts"</h1></header>
-    <main><Fryer/></main>
+    <main>
+      <div class="kitchen">
+        <Orders game={shop.game}/>
+        <Fryer/>
+        <Counter/>
+      </div>
+      <Till title={shop.pick.title()} game={shop.game}/>
+    </main>
   </div>
 }

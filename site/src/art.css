@@ -9,7 +9,7 @@
 
 .crust { fill: var(--crust); stroke: #4a2208; stroke-width: 2; }
 .at-rest .crust { transition: fill 0.5s; }
-.seam { stroke: #fff3d6; stroke-width: 7; stroke-linecap: round; }
+.seam { stroke: #fff3d6; stroke-width: 7; }
 .sugar { stroke: #fff; stroke-width: 4.5; stroke-linecap: round; opacity: 0.9; }
 .cracks { fill: none; stroke: var(--ember); stroke-width: 2.5; stroke-linecap: round; }
 .letter { fill: var(--ink); font-size: 44px; font-weight: 800; text-anchor: middle; }

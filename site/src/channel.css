@@ -46,3 +46,8 @@
 .preview.burns rect { fill: var(--ember); }
 .preview text { fill: #fff6e3a0; font-size: 40px; font-weight: 800; text-anchor: middle; }
 .preview text.moved { fill: var(--cocoa); }
+
+.bracket { animation: appear 0.3s; }
+.bracket path { fill: none; stroke: var(--gold); stroke-width: 4; stroke-linecap: round; }
+.bracket text { fill: var(--gold); font-size: 32px; font-weight: 800; letter-spacing: 2px; text-anchor: middle; }
+@keyframes appear { from { opacity: 0; } }

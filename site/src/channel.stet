@@ -1,13 +1,15 @@
 // The picture of the channel of oil, with the doughnuts and the paddle in it.
 import ./art
+import ./game { Sale }
+import ./prices { money }
 import ./layout { height, middle_of, oil_level, pitch, width }
 import ./row { Doughnut, Face, Place, Row, Run, burnt_shade, golden_shade }
 import ./tumble { Tumble }
 
 const gauge_offset = art.radius + 17.0
 
-// While the paddle is held, the picture also shows what flipping its run would do.
-pub view Channel(row: Row, paddle: Run, is_held: Bool, ...svg) {
+// Above the row is what a flip would do while the paddle is held, and otherwise the `offer`.
+pub view Channel(row: Row, paddle: Run, is_held: Bool, offer: Sale?, ...svg) {
   <svg
     class="channel"
     viewBox="0 0 {width} {height}"
@@ -22,7 +24,11 @@ pub view Channel(row: Row, paddle: Run, is_held: Bool, ...svg) {
     } else {
       <Paddle run={paddle} is_held={is_held}/>
     }
-    if is_held { <Preview row={row.flipped(paddle)} run={paddle}/> }
+    if is_held {
+      <Preview row={row.flipped(paddle)} run={paddle}/>
+    } else if offer is some(sale) and tumble.current is none {
+      <Bracket sale={sale}/>
+    }
     <g class="doughnuts">
       for place, doughnut in row.doughnuts { <Floating doughnut={doughnut} place={place}/> }
     </g>
@@ -145,5 +151,15 @@ view Preview(row: Row, run: Run) {
         "{Char(doughnut.top.letter)}"
       </text>
     }
+  </g>
+}
+
+view Bracket(sale: Sale) {
+  left = F64(sale.run.first) * pitch + 16.0
+  right = F64(sale.run.last + 1) * pitch - 16.0
+
+  <g class="bracket">
+    <path d="M{left} 78q0-14 14-14H{right - 14.0}q14 0 14 14"/>
+    <text x={(left + right) / 2.0} y="48">"{sale.word} · {money(sale.cents)}"</text>
   </g>
 }

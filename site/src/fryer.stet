@@ -12,6 +12,7 @@ pub view Fryer() {
         row={shop.game.row}
         paddle={paddle.run}
         is_held={paddle.is_held}
+        offer={shop.offers.max_by(offer => offer.cents)}
         on.pointerdown={if event.button == 0 { paddle.press(event.id, place_of(event)) }}
         on.pointermove={paddle.slide(event.id, place_of(event))}
         on.pointerup={if is_near(event) { paddle.release(event.id) } else { paddle.lose(event.id) }}

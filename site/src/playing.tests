@@ -1,6 +1,4 @@
 // Steps and readings that the page tests share.
-//
-// Batch 1 starts as BSRTED, and its recipe begins with 1 to 4 for GLAZED.
 import test_tabs { BrowserTab, css }
 
 pub fn flip(tab: BrowserTab, first: Int, last: Int) {
@@ -23,3 +21,12 @@ pub fn gauges(tab: BrowserTab) -> Text {
 
   pips.join(" ")
 }
+
+// Batch 1's recipe. It shows GLAZED after the first flip, and LAMB after the second.
+pub const first_recipe: List<(Int, Int)> = [
+  (1, 4), (4, 5), (1, 6), (2, 3), (3, 4), (1, 3), (4, 6), (3, 6),
+]
+
+pub fn till(tab: BrowserTab) -> List<Text> { tab.texts(css(".till .takings div")) }
+
+pub fn goals(tab: BrowserTab) -> List<Text> { tab.texts(css(".till .goals li")) }

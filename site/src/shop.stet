@@ -17,3 +17,14 @@ pub fn flip(run: Run) {
   @saved.change(it => it.steps.push(:flip(run)))
   tumble.play(run)
 }
+
+pub live offers = @game.offers()
+
+pub fn sell(word: Str) {
+  if not @offers.any(offer => offer.word == word) { return }
+  @saved.change(it => it.steps.push(:sell(word)))
+}
+
+pub fn sell_all() {
+  for offer in copy @offers { sell(offer.word) }
+}

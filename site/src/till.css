@@ -1,0 +1,29 @@
+.till {
+  padding: 16px 18px 28px;
+  background: #fffdf7;
+  /* The paper is torn off along a row of teeth. */
+  mask: conic-gradient(from -45deg at bottom, #0000, #000 1deg 89deg, #0000 90deg) 50% / 16px 100%;
+}
+
+h2 { margin: 0 0 10px; font-size: 1.35rem; font-style: italic; text-align: center; }
+
+.goals { display: grid; gap: 4px; margin: 0; padding: 0; list-style: none; font-size: 0.92rem; }
+.goals li { display: flex; align-items: center; gap: 8px; margin: 0; }
+.star { color: #a8907b; font-size: 1.45rem; line-height: 1; }
+.met { font-weight: 700; }
+.met .star { color: #e09400; animation: shine 0.5s; }
+@keyframes shine { 40% { scale: 1.7; rotate: 30deg; } }
+
+.takings {
+  display: block;
+  margin: 12px 0 0;
+  padding-top: 10px;
+  border-top: 2px dashed #d9c9b4;
+  font-family: var(--font-till);
+  font-size: 0.9rem;
+}
+
+.takings div { display: flex; justify-content: space-between; gap: 12px; animation: print 0.3s; }
+.takings dt, .takings dd { margin: 0; color: inherit; font: inherit; }
+.takings .total { margin-top: 8px; padding-top: 8px; border-top: 2px dashed #d9c9b4; font-size: 1.25rem; font-weight: 700; }
+@keyframes print { from { opacity: 0; translate: 0 -8px; } }
