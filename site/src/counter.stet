@@ -1,10 +1,21 @@
-// The counter under the fryer, where words are sold.
+// The counter under the fryer, with the advice, the words to sell and the other controls.
+import icons { Icon }
+import ./coach
+import ./paddle
 import ./prices { money }
 import ./shop
 
+live message = if paddle.is_held {
+  coach.forecast(shop.game.row, paddle.run)
+} else {
+  coach.advice(shop.game)
+}
+
 pub view Counter() {
   <section class="counter" aria-label="Counter">
+    <p role="status" class.alarm={shop.game.row.is_burnt()}>{@message}</p>
     <Offers/>
+    <Controls/>
   </section>
 }
 
@@ -29,5 +40,22 @@ view Offers() {
         " {money(offer.cents)}"
       </button>
     }
+  </div>
+}
+
+view Controls() {
+  <div class="controls">
+    if paddle.is_held {
+      <button on.click={paddle.put_down()}><Icon name={icons.x}/>"Cancel"</button>
+    } else {
+      <button disabled={not shop.has_begun} on.click={shop.undo()}>
+        <Icon name={icons.undo_2}/>
+        "Undo"
+      </button>
+    }
+    <button disabled={not shop.has_begun} on.click={shop.start_over()}>
+      <Icon name={icons.rotate_ccw}/>
+      "Start over"
+    </button>
   </div>
 }

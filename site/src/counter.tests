@@ -1,5 +1,5 @@
 import test_tabs { BrowserTab, css, open_tab, wait }
-import ./playing { flip, goals, till, tops }
+import ./playing { flip, gauges, goals, status, till, tops }
 
 with test_tabs
 
@@ -43,4 +43,44 @@ test "golden letters raise a word's price, and even frying earns tips" {
   expect goals(tab)[2] == "★ Fry every face golden (12/12)"
   tab.click("Sell GLAZED")
   expect till(tab) == ["GLAZED $1.80", "Tips for even frying $1.20", "Total $3.00"]
+}
+
+test "Undo takes back the last flip, its browning, and what was sold after it" {
+  tab = open_tab("/")
+  expect tab.is_disabled("Undo") and tab.is_disabled("Start over")
+  flip(tab, 1, 4)
+  expect status(tab) == "GLAZED is up! Sell it."
+  tab.click("Sell GLAZED")
+  flip(tab, 4, 5)
+  tab.click("Sell LAMB")
+  tab.click("Undo")
+  expect tops(tab) == "GLAZED" and gauges(tab) == "0/1 0/1 0/1 0/1 0/1 0/1"
+  expect till(tab) == ["GLAZED $1.50", "Tips for even frying 0¢", "Total $1.50"]
+  tab.click("Undo")
+  expect tops(tab) == "BSRTED" and till(tab).last() == "Total 0¢" and tab.is_disabled("Undo")
+}
+
+test "a burn can be undone" {
+  tab = open_tab("/")
+  for _ in 0..5 { flip(tab, 1, 5) }
+  expect status(tab) == "Careful! The next flip has to turn doughnut 6."
+  flip(tab, 1, 5)
+  expect status(tab) == "You've burnt doughnut 6! Undo that flip, or start over."
+  tab.click("Undo")
+  flip(tab, 6, 6)
+  expect gauges(tab) == "2/4 2/4 2/4 2/4 2/4 5/1"
+}
+
+test "a half-chosen run is dropped by Cancel, and by starting over" {
+  tab = open_tab("/")
+  tab.click("Doughnut 6")
+  expect status(tab) == "Pick the other end, or this one again to flip it alone."
+  tab.click("Cancel")
+  flip(tab, 1, 4)
+  expect tops(tab) == "GLAZED"
+  tab.click("Doughnut 6")
+  tab.click("Start over")
+  expect tops(tab) == "BSRTED" and gauges(tab) == "0/0 0/0 0/0 0/0 0/0 0/0"
+  flip(tab, 1, 4)
+  expect tops(tab) == "GLAZED"
 }

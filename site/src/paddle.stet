@@ -62,3 +62,10 @@ fn flip_run() {
   shop.flip(@run)
   put_down()
 }
+
+// An end that was chosen for one row means nothing in another, as after an undo.
+task let_go_when_row_changes {
+  restart on shop.game.row
+
+  put_down()
+}

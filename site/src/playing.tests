@@ -30,3 +30,5 @@ pub const first_recipe: List<(Int, Int)> = [
 pub fn till(tab: BrowserTab) -> List<Text> { tab.texts(css(".till .takings div")) }
 
 pub fn goals(tab: BrowserTab) -> List<Text> { tab.texts(css(".till .goals li")) }
+
+pub fn status(tab: BrowserTab) -> Text { tab.texts(css(".counter [role=status]")).join("") }

@@ -23,3 +23,9 @@ pub fn Session.play(self, batch: Batch) -> Game {
 
   game
 }
+
+// Goes back to just before the last flip, which also takes back whatever was sold after it.
+pub fn Session.undo(edit self) {
+  last_flip = @steps.find_last_where(step => step is :flip(_)) else return
+  @steps.truncate(last_flip)
+}

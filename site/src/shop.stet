@@ -1,6 +1,7 @@
 // The page's state, which is saved as it changes, and everything that the player can do to it.
 import storage
 import ./tumble
+import ./menu { Pick }
 import ./row { Run }
 import ./session { Session }
 
@@ -27,4 +28,19 @@ pub fn sell(word: Str) {
 
 pub fn sell_all() {
   for offer in copy @offers { sell(offer.word) }
+}
+
+pub live has_begun = not @game.flips.is_empty()
+
+pub fn undo() {
+  run = @game.flips.last() else return
+  tumble.play(run, is_backward: true)
+  @saved.change(it => it.undo())
+}
+
+pub fn start_over() { open(@pick) }
+
+pub fn open(chosen: Pick) {
+  tumble.stop()
+  @saved.set(Session { pick: chosen })
 }
