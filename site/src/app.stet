@@ -1,6 +1,8 @@
 import ./counter { Counter }
 import ./fryer { Fryer }
 import ./orders { Orders }
+import ./overlay
+import ./receipt { Receipt }
 import ./shop
 import ./till { Till }
 
@@ -15,5 +17,9 @@ view Page() {
       </div>
       <Till title={shop.pick.title()} game={shop.game}/>
     </main>
+    match overlay.shown {
+      some(:receipt) => <Receipt/>
+      none => {}
+    }
   </div>
 }

@@ -13,3 +13,12 @@
 .sugar { stroke: #fff; stroke-width: 4.5; stroke-linecap: round; opacity: 0.9; }
 .cracks { fill: none; stroke: var(--ember); stroke-width: 2.5; stroke-linecap: round; }
 .letter { fill: var(--ink); font-size: 44px; font-weight: 800; text-anchor: middle; }
+
+.dough { fill: none; stroke: #e49a2c; stroke-width: 48; }
+.flavor-0 .icing { fill: var(--icing); }
+.flavor-1 .icing { fill: #6b3a1e; }
+.flavor-2 .icing { fill: #9fe0d0; }
+.sprinkle { stroke: #fff; stroke-width: 4; stroke-linecap: round; }
+.sprinkle-1 { stroke: #ffe14d; }
+.sprinkle-2 { stroke: #3aa7e0; }
+.sprinkle-3 { stroke: #e8467f; }

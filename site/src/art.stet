@@ -40,6 +40,25 @@ view Half(face: Face, angle: F64) {
   </g>
 }
 
+// A doughnut that came out golden is iced before it's served.
+pub view Iced(flavor: Int) {
+  <g class="iced flavor-{flavor % 3}" transform="rotate({flavor * 50})">
+    <circle class="dough" r="42"/>
+    <path class="icing" d={icing}/>
+    for i in 0..14 {
+      <path
+        class="sprinkle sprinkle-{i % 4}"
+        d="M-4 0h8"
+        transform="rotate({i * 26}) translate({31 + i * 7 % 17} 0) rotate({i * 67})"
+      />
+    }
+  </g>
+}
+
+const icing = "M54 0Q66 21 44 32Q41 56 17 51Q0 68-17 51Q-40 55-44 32Q-64 21-54 0"
+  + "Q-66-21-44-32Q-39-54-17-51Q0-68 17-51Q41-56 44-32Q63-20 54 0Z"
+  + "M22 0A22 22 0 0 0-22 0A22 22 0 0 0 22 0Z"
+
 // The shading that every doughnut shares, which has to be drawn once in some <svg>.
 pub view Shading() {
   <defs>

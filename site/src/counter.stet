@@ -1,6 +1,7 @@
 // The counter under the fryer, with the advice, the words to sell and the other controls.
 import icons { Icon }
 import ./coach
+import ./overlay
 import ./paddle
 import ./prices { money }
 import ./shop
@@ -9,6 +10,11 @@ live message = if paddle.is_held {
   coach.forecast(shop.game.row, paddle.run)
 } else {
   coach.advice(shop.game)
+}
+
+pub fn serve() {
+  shop.serve()
+  overlay.show(:receipt)
 }
 
 pub view Counter() {
@@ -56,6 +62,10 @@ view Controls() {
     <button disabled={not shop.has_begun} on.click={shop.start_over()}>
       <Icon name={icons.rotate_ccw}/>
       "Start over"
+    </button>
+    <button class.primary={shop.game.stars() > 0} disabled={not shop.has_begun} on.click={serve()}>
+      <Icon name={icons.concierge_bell}/>
+      "Serve"
     </button>
   </div>
 }

@@ -32,3 +32,11 @@ pub fn till(tab: BrowserTab) -> List<Text> { tab.texts(css(".till .takings div")
 pub fn goals(tab: BrowserTab) -> List<Text> { tab.texts(css(".till .goals li")) }
 
 pub fn status(tab: BrowserTab) -> Text { tab.texts(css(".counter [role=status]")).join("") }
+
+// Follows the first flips of batch 1's recipe, and sells the two orders on the way.
+pub fn cook_first_batch(tab: BrowserTab, flips: Int = 8) {
+  for i, (first, last) in first_recipe[..flips] {
+    flip(tab, first, last)
+    if i < 2 { tab.click("Sell all") }
+  }
+}

@@ -2,14 +2,21 @@
 import storage
 import ./tumble
 import ./menu { Pick }
+import ./game { cooked_by_chef }
+import ./records { Best, Records }
 import ./row { Run }
 import ./session { Session }
 
 live saved = storage.slot("session", Session {})
+live saved_records = storage.slot("records", Records {})
+
+pub live bests = @saved_records.value
 
 pub live pick = @saved.value.pick
 pub live batch = @pick.batch()
 pub live game = @saved.value.play(@batch)
+
+pub live chef_cents = cooked_by_chef(@batch, @batch.recipe.size).takings()
 
 pub live can_flip = not @game.row.is_burnt()
 
@@ -44,3 +51,14 @@ pub fn open(chosen: Pick) {
   tumble.stop()
   @saved.set(Session { pick: chosen })
 }
+
+// Sells whatever is still showing, so that it isn't lost by a slip, and records the result.
+// The batch stays as it is, for a player who wants to go back and do better.
+pub fn serve() {
+  sell_all()
+  if @game.stars() == 0 or @pick is :surprise(_) { return }
+  (served, score) = (@pick, Best { stars: @game.stars(), cents: @game.takings() })
+  @saved_records.change(it => it.add(served, score))
+}
+
+pub fn draw_surprise() -> Pick { :surprise(u32(Random.below(1_000_000_000))) }

@@ -1,0 +1,67 @@
+import test_tabs { BrowserTab, css, open_tab }
+import ./playing { cook_first_batch, flip, tops }
+
+with test_tabs
+
+fn heading(tab: BrowserTab) -> List<Text> { tab.texts(css("dialog h2, .verdict p")) }
+
+fn stars_of(tab: BrowserTab) -> Text { tab.name_of(css(".verdict .stars")) }
+
+fn sums(tab: BrowserTab) -> List<Text> { tab.texts(css(".sums div")) }
+
+// After the recipe, the shades are 3/5 on five doughnuts, and 4/4 on the last.
+test "the recipe earns three stars, and leads on to the next batch" {
+  tab = open_tab("/")
+  cook_first_batch(tab)
+  tab.click("Serve")
+  expect heading(tab) == ["A perfect batch", "Every order sold, and golden on both sides."]
+  expect stars_of(tab) == "3 of 3 stars" and tab.count(css(".iced")) == 6
+  expect tab.texts(css(".box small")) == List<Text>.filled(5, "patchy 10¢") + ["perfect 30¢"]
+  expect sums(tab) == ["7 words $2.90", "Tips 80¢", "Your total $3.70", "The chef's $3.70"]
+  expect tab.count(css(".cheer")) == 0
+  tab.click("Next batch")
+  expect tops(tab) == "SESPEY" and tab.is_visible("Batch 2") and heading(tab) == []
+}
+
+test "serving sells what's still showing, and says how to earn the other stars" {
+  tab = open_tab("/")
+  expect tab.is_disabled("Serve")
+  flip(tab, 1, 4)
+  tab.click("Serve")
+  expect heading(tab)
+    == ["Order filled", "For another star, sell LAMB. Frying every face golden is worth a star."]
+  expect stars_of(tab) == "1 of 3 stars"
+  expect sums(tab)[..3] == ["4 words $2.15", "Tips 0¢", "Your total $2.15"]
+  tab.click("Back to the fryer")
+  tab.click("Serve")
+  expect sums(tab)[2] == "Your total $2.15"
+}
+
+test "a burnt batch earns no stars, even with its featured word sold" {
+  tab = open_tab("/")
+  cook_first_batch(tab, flips: 1)
+  for _ in 0..5 { flip(tab, 1, 5) }
+  tab.click("Serve")
+  expect heading(tab) == ["Up in smoke", "A burnt batch earns no stars."]
+  expect stars_of(tab) == "0 of 3 stars" and tab.texts(css(".box small"))[5] == "burnt 0¢"
+  expect tab.texts(css("dialog footer button")) == ["Back to the fryer", "Try again"]
+  tab.click("Try again")
+  expect tops(tab) == "BSRTED"
+}
+
+test "even frying alone earns no stars" {
+  tab = open_tab("/")
+  for _ in 0..6 { flip(tab, 1, 6) }
+  tab.click("Serve")
+  expect heading(tab) == ["Still waiting", "There are no stars until GLAZED is sold."]
+  expect stars_of(tab) == "0 of 3 stars" and sums(tab)[1] == "Tips $1.80"
+}
+
+test "frying first and selling golden words beats the chef" {
+  tab = open_tab("/")
+  for _ in 0..6 { flip(tab, 1, 6) }
+  cook_first_batch(tab, flips: 2)
+  tab.click("Serve")
+  expect sums(tab) == ["7 words $4.35", "Tips $1.00", "Your total $5.35", "The chef's $3.70"]
+  expect tab.texts(css(".cheer")) == ["You beat the chef by $1.65!"]
+}
