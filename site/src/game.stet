@@ -135,3 +135,5 @@ pub fn cooked_by_chef(batch: Batch, flips: Size) -> Game {
 
   game
 }
+
+pub fn chef_takings(batch: Batch) -> Int { cooked_by_chef(batch, batch.recipe.size).takings() }

@@ -2,6 +2,7 @@
 // Nothing here has to be right for the rules to hold, since `Batch.verified` has the last word.
 import random { Rng }
 import ./batch { Batch }
+import ./game { chef_takings }
 import ./row { Row, Run, all_runs, row_size }
 import ./words
 
@@ -23,8 +24,18 @@ pub data Brief { featured: Text, depth: Int, side_count: Int }
 pub fn batch(brief: Brief, seed: Int) -> Batch {
   var rng = random.new(seed)
   loop {
-    if attempt(brief, edit rng) is some(found) { return found }
+    if attempt(brief, edit rng) is some(found) { return with_best_ending(found) }
   }
+}
+
+// The last flip is usually there only to even out the browning, so the chef picks the best one.
+fn with_best_ending(batch: Batch) -> Batch {
+  opening = batch.recipe[..recipe_flips - 1]
+  choices = all_runs.filter_map(last => {
+    Batch.verified(batch.start, batch.featured, batch.sides, opening + [last])
+  })
+
+  choices.max_by(chef_takings) else panic("the batch's own last flip is one of the choices")
 }
 
 fn attempt(brief: Brief, edit rng: Rng) -> Batch? {

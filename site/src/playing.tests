@@ -24,7 +24,7 @@ pub fn gauges(tab: BrowserTab) -> Text {
 
 // Batch 1's recipe. It shows GLAZED after the first flip, and LAMB after the second.
 pub const first_recipe: List<(Int, Int)> = [
-  (1, 4), (4, 5), (1, 6), (2, 3), (3, 4), (1, 3), (4, 6), (3, 6),
+  (1, 4), (4, 5), (1, 6), (2, 3), (3, 4), (1, 3), (4, 6), (1, 2),
 ]
 
 pub fn till(tab: BrowserTab) -> List<Text> { tab.texts(css(".till .takings div")) }

@@ -9,15 +9,16 @@ fn stars_of(tab: BrowserTab) -> Text { tab.name_of(css(".verdict .stars")) }
 
 fn sums(tab: BrowserTab) -> List<Text> { tab.texts(css(".sums div")) }
 
-// After the recipe, the shades are 3/5 on five doughnuts, and 4/4 on the last.
+// After the recipe, the shades are 3/5 on the third doughnut and 4/4 on the rest, and MAD shows.
 test "the recipe earns three stars, and leads on to the next batch" {
   tab = open_tab("/")
   cook_first_batch(tab)
   tab.click("Serve")
   expect heading(tab) == ["A perfect batch", "Every order sold, and golden on both sides."]
   expect stars_of(tab) == "3 of 3 stars" and tab.count(css(".iced")) == 6
-  expect tab.texts(css(".box small")) == List<Text>.filled(5, "patchy 10¢") + ["perfect 30¢"]
-  expect sums(tab) == ["7 words $2.90", "Tips 80¢", "Your total $3.70", "The chef's $3.70"]
+  expect tab.texts(css(".box small"))
+    == ["perfect 30¢", "perfect 30¢", "patchy 10¢", "perfect 30¢", "perfect 30¢", "perfect 30¢"]
+  expect sums(tab) == ["8 words $3.15", "Tips $1.60", "Your total $4.75", "The chef's $4.75"]
   expect tab.count(css(".cheer")) == 0
   tab.click("Next batch")
   expect tops(tab) == "SESPEY" and tab.is_visible("Batch 2") and heading(tab) == []
@@ -62,6 +63,6 @@ test "frying first and selling golden words beats the chef" {
   for _ in 0..6 { flip(tab, 1, 6) }
   cook_first_batch(tab, flips: 2)
   tab.click("Serve")
-  expect sums(tab) == ["7 words $4.35", "Tips $1.00", "Your total $5.35", "The chef's $3.70"]
-  expect tab.texts(css(".cheer")) == ["You beat the chef by $1.65!"]
+  expect sums(tab) == ["7 words $4.35", "Tips $1.00", "Your total $5.35", "The chef's $4.75"]
+  expect tab.texts(css(".cheer")) == ["You beat the chef by 60¢!"]
 }

@@ -2,7 +2,7 @@
 import storage
 import ./tumble
 import ./menu { Pick }
-import ./game { cooked_by_chef }
+import ./game { chef_takings }
 import ./records { Best, Records }
 import ./row { Run }
 import ./session { Session }
@@ -16,7 +16,7 @@ pub live pick = @saved.value.pick
 pub live batch = @pick.batch()
 pub live game = @saved.value.play(@batch)
 
-pub live chef_cents = cooked_by_chef(@batch, @batch.recipe.size).takings()
+pub live chef_cents = chef_takings(@batch)
 
 pub live can_flip = not @game.row.is_burnt()
 
