@@ -26,6 +26,24 @@
 
 h1 { margin: 0; font-size: clamp(1.1rem, 4.4vw, 1.9rem); font-style: italic; white-space: nowrap; }
 
+nav { display: flex; gap: 2px; }
+
+nav button {
+  display: flex;
+  align-items: center;
+  gap: 6px;
+  width: auto;
+  min-height: 38px;
+  padding: 0 12px;
+  border-radius: 19px;
+  color: inherit;
+  font-weight: 700;
+  outline-color: var(--cream);
+  white-space: nowrap;
+}
+
+nav button:hover { background: #0003; }
+
 main {
   display: grid;
   grid-template-columns: minmax(0, 1fr) 290px;
@@ -40,4 +58,10 @@ main {
 
 @media (max-width: 900px) {
   main { grid-template-columns: minmax(0, 1fr); gap: 14px; padding-inline: 6px; }
+}
+
+@media (max-width: 720px) {
+  .awning { gap: 4px; padding: 4px 4px 4px 10px; }
+  nav button { padding: 0 10px; }
+  nav span { display: none; }
 }

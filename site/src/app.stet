@@ -1,3 +1,5 @@
+import icons { Icon }
+import ./board { Board }
 import ./counter { Counter }
 import ./fryer { Fryer }
 import ./orders { Orders }
@@ -8,18 +10,36 @@ import ./till { Till }
 
 view Page() {
   <div class="shop light">
-    <header class="awning"><h1>"Two-Sided Doughnuts"</h1></header>
+    <Awning/>
     <main>
       <div class="kitchen">
         <Orders game={shop.game}/>
         <Fryer/>
         <Counter/>
       </div>
-      <Till title={shop.pick.title()} game={shop.game}/>
+      <Till
+        title={shop.pick.title()}
+        game={shop.game}
+        chef_cents={shop.chef_cents}
+        best={shop.bests.best(shop.pick)}
+      />
     </main>
     match overlay.shown {
       some(:receipt) => <Receipt/>
+      some(:board) => <Board/>
       none => {}
     }
   </div>
+}
+
+view Awning() {
+  <header class="awning">
+    <h1>"Two-Sided Doughnuts"</h1>
+    <nav>
+      <button class="plain" aria-label="Menu" on.click={overlay.show(:board)}>
+        <Icon name={icons.layout_grid}/>
+        <span>"Menu"</span>
+      </button>
+    </nav>
+  </header>
 }

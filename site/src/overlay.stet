@@ -2,7 +2,7 @@
 import icons { Icon }
 import widgets/dialog
 
-pub type Overlay = receipt
+pub type Overlay = receipt | board
 
 pub var shown: Overlay? = none
 

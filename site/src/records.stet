@@ -1,6 +1,6 @@
 // The best that the player has done with each batch.
 import json { Json }
-import ./menu { Pick }
+import ./menu { Pick, batch_count }
 
 pub type Stars = Int where 0 <= it <= 3
 
@@ -28,4 +28,10 @@ pub fn Records.add(edit self, pick: Pick, score: Best) {
     stars: max(before.stars, score.stars),
     cents: max(before.cents, score.cents),
   }
+}
+
+pub fn Records.numbered_stars(self) -> Int {
+  var stars = 0
+  for number in 1..=batch_count { stars += @best(:numbered(number)).stars }
+  stars
 }

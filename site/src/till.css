@@ -5,12 +5,12 @@
   mask: conic-gradient(from -45deg at bottom, #0000, #000 1deg 89deg, #0000 90deg) 50% / 16px 100%;
 }
 
-h2 { margin: 0 0 10px; font-size: 1.35rem; font-style: italic; text-align: center; }
+h2 { margin: 0 0 10px; font-family: var(--font-heading); font-size: 1.35rem; font-style: italic; text-align: center; }
 
 .goals { display: grid; gap: 4px; margin: 0; padding: 0; list-style: none; font-size: 0.92rem; }
 .goals li { display: flex; align-items: center; gap: 8px; margin: 0; }
 .star { color: #a8907b; font-size: 1.45rem; line-height: 1; }
-.met { font-weight: 700; }
+.met { color: #1c6a3e; }
 .met .star { color: #e09400; animation: shine 0.5s; }
 @keyframes shine { 40% { scale: 1.7; rotate: 30deg; } }
 
@@ -23,7 +23,9 @@ h2 { margin: 0 0 10px; font-size: 1.35rem; font-style: italic; text-align: cente
   font-size: 0.9rem;
 }
 
-.takings div { display: flex; justify-content: space-between; gap: 12px; animation: print 0.3s; }
-.takings dt, .takings dd { margin: 0; color: inherit; font: inherit; }
+.marks { display: block; margin: 6px 0 0; color: #7a4b2c; font-family: var(--font-till); font-size: 0.82rem; }
+
+dl div { display: flex; justify-content: space-between; gap: 12px; animation: print 0.3s; }
+dt, dd { margin: 0; color: inherit; font: inherit; }
 .takings .total { margin-top: 8px; padding-top: 8px; border-top: 2px dashed #d9c9b4; font-size: 1.25rem; font-weight: 700; }
 @keyframes print { from { opacity: 0; translate: 0 -8px; } }

@@ -1,17 +1,22 @@
 // The paper roll beside the fryer, with the goals and the takings so far.
 import ./game { Game, Goal }
 import ./prices { money }
+import ./records { Best }
 import ./row { row_size }
 
-pub view Till(title: Str, game: Game) {
+pub view Till(title: Str, game: Game, chef_cents: Int, best: Best) {
   <aside class="till" aria-label="Till">
     <h2>{title}</h2>
     <Goals game={game}/>
     <Takings game={game}/>
+    <dl class="marks">
+      <Line label="The chef takes" cents={chef_cents}/>
+      if best.stars > 0 { <Line label="Your best" cents={best.cents}/> }
+    </dl>
   </aside>
 }
 
-pub view Goals(game: Game) {
+view Goals(game: Game) {
   <ul class="goals">
     for goal in Goal.all {
       is_met = game.has_met(goal)

@@ -1,0 +1,58 @@
+// The menu board, where a batch is chosen.
+import locale
+import ./menu { Pick, Shift, batch_count, featured_word }
+import ./overlay { Card }
+import ./prices { money }
+import ./shop
+import ./stars { Stars }
+
+pub view Board() {
+  var today = locale.local_date(Clock.now())
+
+  <Card title="Menu">
+    <div class="specials">
+      if @today is some(date) {
+        <Choice pick={:daily(date)} label="Today's special" detail="{date}"/>
+      }
+      <button class="plain choice" aria-label="Surprise me" on.click={open(shop.draw_surprise())}>
+        <b>"Surprise me"</b>
+        <small>"A new batch every time"</small>
+      </button>
+    </div>
+    for shift in Shift.all {
+      <h3>{shift.title} " " <small>{shift.blurb}</small></h3>
+      <div class="shift">
+        for number in shift.numbers() {
+          <Choice pick={:numbered(number)} label={featured_word(number)} detail="Batch {number}"/>
+        }
+      </div>
+    }
+    <p class="tally">"{shop.bests.numbered_stars()} of {3 * batch_count} stars"</p>
+  </Card>
+}
+
+view Choice(pick: Pick, label: Str, detail: Str) {
+  best = shop.bests.best(pick)
+
+  <button
+    class="plain choice"
+    aria-label={pick.title()}
+    aria-description="{label}, {best.stars} of 3 stars"
+    aria-current={pick == shop.pick}
+    on.click={open(pick)}
+  >
+    <b>{label}</b>
+    " "
+    <Stars count={best.stars}/>
+    " "
+    <small>
+      if best.stars > 0 { "Best {money(best.cents)}" } else { {detail} }
+    </small>
+  </button>
+}
+
+// Choosing the batch that's already in the oil goes back to it, and doesn't throw it out.
+fn open(pick: Pick) {
+  if pick != shop.pick { shop.open(pick) }
+  overlay.close()
+}

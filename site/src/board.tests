@@ -1,0 +1,79 @@
+import test_tabs { BrowserTab, css, open_blank_tab, open_tab }
+import ./playing { cook_first_batch, flip, tops }
+
+with test_tabs
+
+fn choices(tab: BrowserTab) -> List<Text> { tab.texts(css(".shift .choice")) }
+
+test "a batch is opened from the menu, and is still open after a reload" {
+  tab = open_tab("/")
+  tab.click("Menu")
+  expect choices(tab).size == 18 and choices(tab)[6] == "GOLDEN ☆ ☆ ☆ Batch 7"
+  tab.click("Batch 7")
+  tab.reload()
+  expect tops(tab) == "SDLERN" and tab.texts(css(".ticket strong")) == ["GOLDEN", "SALE", "FERN"]
+}
+
+test "choosing the batch that's already open doesn't start it over" {
+  tab = open_tab("/")
+  flip(tab, 1, 4)
+  tab.click("Menu")
+  tab.click("Batch 1")
+  expect tops(tab) == "GLAZED"
+}
+
+test "the best result is kept, and a worse one doesn't replace it" {
+  tab = open_tab("/")
+  expect tab.texts(css(".marks div")) == ["The chef takes $4.75"]
+  cook_first_batch(tab)
+  tab.click("Serve")
+  tab.click("Try again")
+  flip(tab, 1, 4)
+  tab.click("Serve")
+  tab.reload()
+  expect tab.texts(css(".marks div")) == ["The chef takes $4.75", "Your best $4.75"]
+  tab.click("Menu")
+  expect choices(tab)[..2] == ["GLAZED ★ ★ ★ Best $4.75", "SUGARY ☆ ☆ ☆ Batch 2"]
+  expect tab.texts(css(".tally")) == ["3 of 54 stars"]
+}
+
+test "a batch with no stars sets no record" {
+  tab = open_tab("/")
+  for _ in 0..6 { flip(tab, 1, 6) }
+  tab.click("Serve")
+  tab.click("Try again")
+  cook_first_batch(tab, flips: 1)
+  for _ in 0..5 { flip(tab, 1, 5) }
+  tab.click("Serve")
+  expect tab.stored(:local, "records") is none
+}
+
+// The page's clock starts at 09:00 UTC on March 1, when it's still February in Honolulu.
+test "the special goes by the player's own date, and is the same for everyone on that date" {
+  first = open_tab("/")
+  second = open_tab("/", browser: "other")
+  for tab in [first, second] {
+    tab.click("Menu")
+    tab.click("Special for 2027-03-01")
+  }
+
+  expect tops(first) == tops(second) and tops(first) != "BSRTED"
+  far = open_blank_tab(browser: "far")
+  far.set_time_zone("Pacific/Honolulu")
+  far.visit("/")
+  far.click("Menu")
+  far.click("Special for 2027-02-28")
+  expect tops(far) != tops(first)
+}
+
+test "each surprise is a new batch" {
+  tab = open_tab("/")
+  var seen = Set<Text>()
+  for _ in 0..3 {
+    tab.click("Menu")
+    tab.click("Surprise me")
+    seen.add(tops(tab))
+  }
+
+  expect seen.size == 3 and tab.is_visible("Surprise batch")
+}
