@@ -77,3 +77,13 @@ test "each surprise is a new batch" {
 
   expect seen.size == 3 and tab.is_visible("Surprise batch")
 }
+
+test "the last batch leads on to a surprise" {
+  tab = open_tab("/")
+  tab.click("Menu")
+  tab.click("Batch 18")
+  for run in Pick.numbered(18).batch().recipe[..5] { flip(tab, run.first + 1, run.last + 1) }
+  tab.click("Serve")
+  tab.click("Next batch")
+  expect tab.is_visible("Surprise batch")
+}

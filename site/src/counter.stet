@@ -9,12 +9,17 @@ import ./shop
 live message = if paddle.is_held {
   coach.forecast(shop.game.row, paddle.run)
 } else {
-  coach.advice(shop.game)
+  shop.hint?.text else coach.advice(shop.game)
 }
 
 pub fn serve() {
   shop.serve()
   overlay.show(:receipt)
+}
+
+pub fn ask_for_hint() {
+  paddle.put_down()
+  shop.ask_for_hint()
 }
 
 pub view Counter() {
@@ -62,6 +67,10 @@ view Controls() {
     <button disabled={not shop.has_begun} on.click={shop.start_over()}>
       <Icon name={icons.rotate_ccw}/>
       "Start over"
+    </button>
+    <button disabled={not shop.can_flip} on.click={ask_for_hint()}>
+      <Icon name={icons.lightbulb}/>
+      "Hint"
     </button>
     <button class.primary={shop.game.stars() > 0} disabled={not shop.has_begun} on.click={serve()}>
       <Icon name={icons.concierge_bell}/>

@@ -84,3 +84,15 @@ test "a half-chosen run is dropped by Cancel, and by starting over" {
   flip(tab, 1, 4)
   expect tops(tab) == "GLAZED"
 }
+
+test "a hint shows its flip without making it, and goes when the row changes" {
+  tab = open_tab("/")
+  tab.click("Doughnut 6")
+  tab.click("Hint")
+  expect status(tab) == "GLAZED is 1 flip away. Flip 1 to 4."
+  expect tab.texts(css(".preview .moved")) == ["G", "L", "A", "Z"] and tops(tab) == "BSRTED"
+  flip(tab, 1, 4)
+  expect status(tab) == "GLAZED is up! Sell it." and tab.count(css(".preview")) == 0
+  tab.click("Hint")
+  expect status(tab) == "Sell GLAZED before you flip."
+}

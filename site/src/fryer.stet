@@ -5,13 +5,16 @@ import ./paddle
 import ./row { Doughnut, Face, Place }
 import ./shop
 
+// A hint holds the paddle under its run, until the player takes it.
+live suggested = if paddle.is_held { none } else { shop.hint?.run }
+
 pub view Fryer() {
   <section class="fryer" aria-label="Fryer">
     <div class="glass">
       <Channel
         row={shop.game.row}
-        paddle={paddle.run}
-        is_held={paddle.is_held}
+        paddle={@suggested else paddle.run}
+        is_held={paddle.is_held or @suggested is not none}
         offer={shop.offers.max_by(offer => offer.cents)}
         on.pointerdown={if event.button == 0 { paddle.press(event.id, place_of(event)) }}
         on.pointermove={paddle.slide(event.id, place_of(event))}

@@ -1,8 +1,9 @@
 // The page's state, which is saved as it changes, and everything that the player can do to it.
 import storage
 import ./tumble
+import ./hints { Hint, hint_for }
 import ./menu { Pick }
-import ./game { chef_takings }
+import ./game { Game, chef_takings }
 import ./records { Best, Records }
 import ./row { Run }
 import ./session { Session }
@@ -62,3 +63,12 @@ pub fn serve() {
 }
 
 pub fn draw_surprise() -> Pick { :surprise(u32(Random.below(1_000_000_000))) }
+
+// A hint is good only for the game that it was asked for.
+var asked: (Game, Hint)? = none
+
+pub live hint = if @asked is some((game, hint)) and game == @game { some(hint) } else { none }
+
+pub fn ask_for_hint() {
+  if @can_flip { @asked = (@game, hint_for(@game)) }
+}
