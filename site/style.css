@@ -28,6 +28,32 @@ body {
     var(--wall);
 }
 
+/* The counter under the fryer is drawn both for play and for the chef's lesson. */
+.counter {
+  display: grid;
+  gap: 10px;
+  padding: 12px 16px;
+  border-radius: 18px;
+  background: var(--cream);
+  box-shadow: 0 10px 24px #0005;
+}
+
+.counter [role="status"] { display: grid; place-items: center; margin: 0; font-weight: 600; line-height: 1.3; text-align: center; }
+.counter .alarm { color: #b3260c; }
+
+.controls { display: flex; flex-wrap: wrap; justify-content: center; gap: 8px; }
+.controls button { min-width: 6.2rem; }
+
+.controls button:not(.primary), dialog footer button:not(.primary) { background: #f5e2c0; color: var(--cocoa); }
+.controls button:not(.primary, :disabled):hover, dialog footer button:not(.primary):hover { background: #ffd98a; }
+
+@media (max-width: 640px) {
+  .counter { padding: 10px 8px; }
+  .counter [role="status"] { min-height: 2.6em; font-size: 0.9rem; }
+  .controls { gap: 5px; }
+  .controls button { flex: 1 1 auto; min-width: 0; min-height: 44px; padding-inline: 6px; }
+}
+
 @media (prefers-reduced-motion: reduce) {
   *, ::before, ::after { animation: none !important; transition: none !important; }
 }

@@ -2,6 +2,7 @@ import icons { Icon }
 import ./board { Board }
 import ./counter { Counter }
 import ./fryer { Fryer }
+import ./lesson { Lesson }
 import ./orders { Orders }
 import ./overlay
 import ./receipt { Receipt }
@@ -13,16 +14,11 @@ view Page() {
     <Awning/>
     <main>
       <div class="kitchen">
-        <Orders game={shop.game}/>
+        <Orders game={lesson.game}/>
         <Fryer/>
-        <Counter/>
+        if lesson.is_on { <Lesson/> } else { <Counter/> }
       </div>
-      <Till
-        title={shop.pick.title()}
-        game={shop.game}
-        chef_cents={shop.chef_cents}
-        best={shop.bests.best(shop.pick)}
-      />
+      <Till/>
     </main>
     match overlay.shown {
       some(:receipt) => <Receipt/>

@@ -1,18 +1,3 @@
-.counter {
-  display: grid;
-  gap: 10px;
-  padding: 12px 16px;
-  border-radius: 18px;
-  background: var(--cream);
-  box-shadow: 0 10px 24px #0005;
-}
-
-[role="status"] { display: grid; place-items: center; margin: 0; font-weight: 600; line-height: 1.3; text-align: center; }
-.alarm { color: #b3260c; }
-
-.controls { display: flex; flex-wrap: wrap; justify-content: center; gap: 8px; }
-.controls button { min-width: 6.2rem; }
-
 .offers { display: flex; flex-wrap: wrap; align-items: center; justify-content: center; gap: 6px 8px; min-height: 42px; outline: none; }
 .none { margin: 0; color: #8a6a52; font-style: italic; }
 
@@ -37,7 +22,5 @@
 @keyframes pop { from { opacity: 0; translate: 0 6px; } }
 
 @media (max-width: 640px) {
-  .counter { padding: 10px 8px; }
-  [role="status"] { min-height: 2.6em; font-size: 0.9rem; }
   .tag { padding: 0 11px; font-size: 0.85rem; }
 }

@@ -1,35 +1,47 @@
 // The fryer: the channel of oil, and a numbered knob under each doughnut.
 import ./channel { Channel }
 import ./layout
+import ./lesson
+import ./tumble
 import ./paddle
 import ./row { Doughnut, Face, Place }
 import ./shop
 
-// A hint holds the paddle under its run, until the player takes it.
-live suggested = if paddle.is_held { none } else { shop.hint?.run }
+live is_usable = shop.can_flip and not lesson.is_on
+
+// The chef or a hint may hold the paddle under a run, to show what it would do.
+live suggested = if lesson.is_on {
+  if tumble.current is none { lesson.next_run } else { none }
+} else if paddle.is_held {
+  none
+} else {
+  shop.hint?.run
+}
 
 pub view Fryer() {
   <section class="fryer" aria-label="Fryer">
     <div class="glass">
       <Channel
-        row={shop.game.row}
+        row={lesson.game.row}
         paddle={@suggested else paddle.run}
         is_held={paddle.is_held or @suggested is not none}
-        offer={shop.offers.max_by(offer => offer.cents)}
-        on.pointerdown={if event.button == 0 { paddle.press(event.id, place_of(event)) }}
+        offer={lesson.game.offers().max_by(offer => offer.cents)}
+        on.pointerdown={
+          if event.button == 0 and @is_usable { paddle.press(event.id, place_of(event)) }
+        }
         on.pointermove={paddle.slide(event.id, place_of(event))}
         on.pointerup={if is_near(event) { paddle.release(event.id) } else { paddle.lose(event.id) }}
         on.pointercancel={paddle.lose(event.id)}
       />
     </div>
     <div class="knobs">
-      for place, doughnut in shop.game.row.doughnuts key place {
+      for place, doughnut in lesson.game.row.doughnuts key place {
         <button
           class="plain knob"
           aria-label="Doughnut {place + 1}"
           aria-description={describe(doughnut)}
           aria-pressed={paddle.is_anchored_at(place)}
-          disabled={not shop.can_flip}
+          disabled={not @is_usable}
           on.click={paddle.choose(place)}
           on.focus={paddle.aim_at(place)}
           on.pointerenter={paddle.aim_at(place)}

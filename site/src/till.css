@@ -29,3 +29,5 @@ dl div { display: flex; justify-content: space-between; gap: 12px; animation: pr
 dt, dd { margin: 0; color: inherit; font: inherit; }
 .takings .total { margin-top: 8px; padding-top: 8px; border-top: 2px dashed #d9c9b4; font-size: 1.25rem; font-weight: 700; }
 @keyframes print { from { opacity: 0; translate: 0 -8px; } }
+
+button { display: flex; margin: 10px auto 0; color: var(--berry); }

@@ -1,18 +1,28 @@
 // The paper roll beside the fryer, with the goals and the takings so far.
+import icons { Icon }
 import ./game { Game, Goal }
 import ./prices { money }
-import ./records { Best }
+import ./lesson
+import ./shop
 import ./row { row_size }
 
-pub view Till(title: Str, game: Game, chef_cents: Int, best: Best) {
+pub view Till() {
+  best = shop.bests.best(shop.pick)
+
   <aside class="till" aria-label="Till">
-    <h2>{title}</h2>
-    <Goals game={game}/>
-    <Takings game={game}/>
+    <h2>
+      if lesson.is_on { "The chef's recipe" } else { {shop.pick.title()} }
+    </h2>
+    <Goals game={lesson.game}/>
+    <Takings game={lesson.game}/>
     <dl class="marks">
-      <Line label="The chef takes" cents={chef_cents}/>
+      <Line label="The chef takes" cents={shop.chef_cents}/>
       if best.stars > 0 { <Line label="Your best" cents={best.cents}/> }
     </dl>
+    <button class="ghost" disabled={lesson.is_on} on.click={lesson.begin()}>
+      <Icon name={icons.chef_hat}/>
+      "Watch the chef"
+    </button>
   </aside>
 }
 
