@@ -7,6 +7,7 @@ import ./orders { Orders }
 import ./overlay
 import ./receipt { Receipt }
 import ./shop
+import ./word_book { WordBook }
 import ./till { Till }
 
 view Page() {
@@ -23,6 +24,7 @@ view Page() {
     match overlay.shown {
       some(:receipt) => <Receipt/>
       some(:board) => <Board/>
+      some(:word_book) => <WordBook/>
       none => {}
     }
   </div>
@@ -32,10 +34,13 @@ view Awning() {
   <header class="awning">
     <h1>"Two-Sided Doughnuts"</h1>
     <nav>
-      <button class="plain" aria-label="Menu" on.click={overlay.show(:board)}>
-        <Icon name={icons.layout_grid}/>
-        <span>"Menu"</span>
-      </button>
+      <Tool label="Menu" on.click={overlay.show(:board)}><Icon name={icons.layout_grid}/></Tool>
+      <Tool label="Words" on.click={overlay.show(:word_book)}><Icon name={icons.book_open}/></Tool>
     </nav>
   </header>
+}
+
+// On a narrow screen only the icon shows.
+view Tool(label: Str, children: view(), ...button) {
+  <button class="plain" aria-label={label} ...>children() <span>{label}</span></button>
 }

@@ -50,13 +50,24 @@ pub fn Distances.new(row: Row, word: Str) -> Distances {
 // The row has to hold the same doughnuts. It's none if they can't spell the word at all.
 pub fn Distances.from(self, row: Row) -> Int? { @flips.get(arrangement_of(row)) }
 
-fn arrangements_showing(row: Row, word: Str) -> List<u32> {
+// The words among these that some arrangement of the row shows.
+pub fn spellable(row: Row, words: [Text]) -> List<Text> {
+  letters = letters_by_face(row)
+  words.filter(word => not matching(word, letters).is_empty())
+}
+
+fn letters_by_face(row: Row) -> List<u8> {
   var letters = List.filled(2 * row_size, u8(0))
   for doughnut in row.doughnuts {
     letters[top_face(doughnut)] = doughnut.top.letter
     letters[top_face(doughnut) ^ 1] = doughnut.under.letter
   }
 
+  letters
+}
+
+fn arrangements_showing(row: Row, word: Str) -> List<u32> {
+  letters = letters_by_face(row)
   var found = List<u32>()
   for first in 0..=row_size - word.size {
     found.append(matching(" ".repeat(first) + word.pad_end(row_size - first), letters))
@@ -65,7 +76,7 @@ fn arrangements_showing(row: Row, word: Str) -> List<u32> {
   found
 }
 
-// The arrangements that show this pattern, where a space stands for any letter.
+// The arrangements that begin with this pattern, where a space stands for any letter.
 fn matching(pattern: Str, letters: [u8]) -> List<u32> {
   var beginnings: List<u32> = [0]
   for place, wanted in pattern.bytes {

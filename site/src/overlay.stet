@@ -2,7 +2,7 @@
 import icons { Icon }
 import widgets/dialog
 
-pub type Overlay = receipt | board
+pub type Overlay = receipt | board | word_book
 
 pub var shown: Overlay? = none
 
