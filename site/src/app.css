@@ -54,7 +54,7 @@ main {
   padding: 0 12px 20px;
 }
 
-.kitchen { display: grid; grid-template-columns: minmax(0, 1fr); gap: 14px; }
+.kitchen, .wall { display: grid; grid-template-columns: minmax(0, 1fr); gap: 14px; }
 
 @media (max-width: 900px) {
   main { grid-template-columns: minmax(0, 1fr); gap: 14px; padding-inline: 6px; }

@@ -2,6 +2,8 @@ import icons { Icon }
 import ./board { Board }
 import ./counter { Counter }
 import ./fryer { Fryer }
+import ./help { Help, Legend }
+import ./keys
 import ./lesson { Lesson }
 import ./orders { Orders }
 import ./overlay
@@ -11,7 +13,7 @@ import ./word_book { WordBook }
 import ./till { Till }
 
 view Page() {
-  <div class="shop light">
+  <div class="shop light" on.keydown={keys.hear(event)}>
     <Awning/>
     <main>
       <div class="kitchen">
@@ -19,12 +21,16 @@ view Page() {
         <Fryer/>
         if lesson.is_on { <Lesson/> } else { <Counter/> }
       </div>
-      <Till/>
+      <div class="wall">
+        <Legend/>
+        <Till/>
+      </div>
     </main>
     match overlay.shown {
       some(:receipt) => <Receipt/>
       some(:board) => <Board/>
       some(:word_book) => <WordBook/>
+      some(:help) => <Help/>
       none => {}
     }
   </div>
@@ -36,6 +42,9 @@ view Awning() {
     <nav>
       <Tool label="Menu" on.click={overlay.show(:board)}><Icon name={icons.layout_grid}/></Tool>
       <Tool label="Words" on.click={overlay.show(:word_book)}><Icon name={icons.book_open}/></Tool>
+      <Tool label="How to play" on.click={overlay.show(:help)}>
+        <Icon name={icons.circle_question_mark}/>
+      </Tool>
     </nav>
   </header>
 }

@@ -40,6 +40,14 @@ view Half(face: Face, angle: F64) {
   </g>
 }
 
+// A small disc in the color of a shade, with its number.
+pub view Swatch(shade: Int) {
+  <g class="face shade-{shade}">
+    <circle class="crust" r="15"/>
+    <text class="letter" transform="scale(0.36)" y="15">"{shade}"</text>
+  </g>
+}
+
 // A doughnut that came out golden is iced before it's served.
 pub view Iced(flavor: Int) {
   <g class="iced flavor-{flavor % 3}" transform="rotate({flavor * 50})">

@@ -2,7 +2,7 @@
 import icons { Icon }
 import widgets/dialog
 
-pub type Overlay = receipt | board | word_book
+pub type Overlay = receipt | board | word_book | help
 
 pub var shown: Overlay? = none
 
