@@ -36,6 +36,7 @@ nav button {
   min-height: 38px;
   padding: 0 12px;
   border-radius: 19px;
+  background: none;
   color: inherit;
   font-weight: 700;
   outline-color: var(--cream);

@@ -10,6 +10,7 @@ import ./overlay
 import ./receipt { Receipt }
 import ./shop
 import ./word_book { WordBook }
+import ./sound
 import ./till { Till }
 
 view Page() {
@@ -44,6 +45,9 @@ view Awning() {
       <Tool label="Words" on.click={overlay.show(:word_book)}><Icon name={icons.book_open}/></Tool>
       <Tool label="How to play" on.click={overlay.show(:help)}>
         <Icon name={icons.circle_question_mark}/>
+      </Tool>
+      <Tool label="Sound" aria-pressed={sound.is_on} on.click={sound.toggle()}>
+        <Icon name={if sound.is_on { icons.volume_2 } else { icons.volume_x }}/>
       </Tool>
     </nav>
   </header>

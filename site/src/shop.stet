@@ -1,12 +1,13 @@
 // The page's state, which is saved as it changes, and everything that the player can do to it.
 import storage
+import ./sound
 import ./tumble
 import ./hints { Hint, hint_for }
 import ./menu { Pick }
-import ./game { Game, chef_takings }
+import ./game { Game, Sale, chef_takings }
 import ./records { Best, Records }
 import ./row { Run }
-import ./session { Session }
+import ./session { Session, Step }
 
 live saved = storage.slot("session", Session {})
 live saved_records = storage.slot("records", Records {})
@@ -25,17 +26,20 @@ pub fn flip(run: Run) {
   if not @can_flip { return }
   @saved.change(it => it.steps.push(:flip(run)))
   tumble.play(run)
+  sound.flip(run.last - run.first + 1)
+  if @game.row.is_burnt() { sound.smoke_alarm() }
 }
 
 pub live offers = @game.offers()
 
-pub fn sell(word: Str) {
-  if not @offers.any(offer => offer.word == word) { return }
-  @saved.change(it => it.steps.push(:sell(word)))
-}
+pub fn sell(word: Str) { sell_each(@offers.filter(offer => offer.word == word)) }
 
-pub fn sell_all() {
-  for offer in copy @offers { sell(offer.word) }
+pub fn sell_all() { sell_each(copy @offers) }
+
+fn sell_each(sales: [Sale]) {
+  if sales.is_empty() { return }
+  @saved.change(it => it.steps.append(sales.map(sale => Step.sell(sale.word))))
+  sound.sale()
 }
 
 pub live has_begun = not @game.flips.is_empty()
@@ -57,6 +61,7 @@ pub fn open(chosen: Pick) {
 // The batch stays as it is, for a player who wants to go back and do better.
 pub fn serve() {
   sell_all()
+  sound.stars(@game.stars())
   if @game.stars() == 0 or @pick is :surprise(_) { return }
   (served, score) = (@pick, Best { stars: @game.stars(), cents: @game.takings() })
   @saved_records.change(it => it.add(served, score))
