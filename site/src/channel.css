@@ -7,19 +7,6 @@
   -webkit-user-select: none;
 }
 
-.bubble { fill: none; stroke: #ffd884; stroke-width: 1.5; opacity: 0; animation: rise linear infinite; }
-@keyframes rise {
-  20%, 90% { opacity: 0.5; }
-  to { translate: 0 -170px; }
-}
-
-.surface { animation: flow 3s linear infinite; }
-.tint { fill: #d9820f; opacity: 0.2; }
-.ripple { fill: none; stroke: #ffd884; stroke-width: 3; opacity: 0.85; }
-@keyframes flow { from { translate: -72px 0; } }
-
-.drop { fill: #ffd884; }
-
 .bob { animation: bob 2.3s ease-in-out infinite alternate; }
 @keyframes bob {
   from { translate: 0 -2px; rotate: -1.5deg; }
@@ -51,3 +38,13 @@
 .bracket path { fill: none; stroke: var(--gold); stroke-width: 4; stroke-linecap: round; }
 .bracket text { fill: var(--gold); font-size: 32px; font-weight: 800; letter-spacing: 2px; text-anchor: middle; }
 @keyframes appear { from { opacity: 0; } }
+
+.nudge text { fill: var(--icing); font-size: 26px; font-weight: 700; text-anchor: middle; }
+.nudge path { fill: none; stroke: var(--icing); stroke-width: 4; stroke-linecap: round; stroke-linejoin: round; }
+.nudge circle { fill: var(--cream); animation: sweep 2.2s ease-in-out infinite; }
+@keyframes sweep {
+  0%, 100% { opacity: 0; }
+  15% { opacity: 1; translate: 0; }
+  80% { opacity: 1; }
+  80%, 100% { translate: var(--reach); }
+}

@@ -4,12 +4,13 @@ import ./game { Sale }
 import ./prices { money }
 import ./layout { height, middle_of, oil_level, pitch, width }
 import ./row { Doughnut, Face, Place, Row, Run, burnt_shade, golden_shade }
+import ./oil { Oil, Smoke, Splash, Surface }
 import ./tumble { Tumble }
 
 const gauge_offset = art.radius + 17.0
 
 // Above the row is what a flip would do while the paddle is held, and otherwise the `offer`.
-pub view Channel(row: Row, paddle: Run, is_held: Bool, offer: Sale?, ...svg) {
+pub view Channel(row: Row, paddle: Run, is_held: Bool, offer: Sale?, children: view(), ...svg) {
   <svg
     class="channel"
     viewBox="0 0 {width} {height}"
@@ -33,7 +34,14 @@ pub view Channel(row: Row, paddle: Run, is_held: Bool, offer: Sale?, ...svg) {
       for place, doughnut in row.doughnuts { <Floating doughnut={doughnut} place={place}/> }
     </g>
     <Surface/>
-    if tumble.current is some(swing) { <Splash swing={swing}/> }
+    if tumble.current is some(swing) {
+      <Splash swing={swing}/>
+    } else {
+      for place, doughnut in row.doughnuts {
+        if doughnut.is_burnt() { <Smoke place={place}/> }
+      }
+    }
+    children()
   </svg>
 }
 
@@ -63,46 +71,6 @@ view Floating(doughnut: Doughnut, place: Place) {
 fn as_drawn(doughnut: Doughnut, swing: Tumble?) -> Doughnut {
   if swing?.is_backward != false { return copy doughnut }
   Doughnut { ..doughnut, under: Face { ..doughnut.under, shade: max(doughnut.under.shade - 1, 0) } }
-}
-
-// Drops of oil that a flip throws up.
-view Splash(swing: Tumble) {
-  left = F64(swing.run.first) * pitch
-
-  for i in 0..(swing.run.last - swing.run.first + 1) * 5 {
-    x = left + F64(i) * pitch / 5.0 + 14.0 + F64(i * 7 % 5 - 2) * 18.0 * swing.progress
-    y = oil_level - F64(50 + i * 37 % 70) * swing.height()
-    <circle class="drop" cx={x} cy={y} r={F64(3 + i % 3) * swing.height()}/>
-  }
-}
-
-view Oil() {
-  <linearGradient id="oil" x2="0" y2="1">
-    <stop offset="0" stop-color="#9c5208"/>
-    <stop offset="0.45" stop-color="#6b3005"/>
-    <stop offset="1" stop-color="#471d04"/>
-  </linearGradient>
-  <rect y={oil_level} width={width} height={height - oil_level} fill="url(#oil)"/>
-  for i in 0..28 {
-    <circle
-      class="bubble"
-      cx={12 + (i * 131) % 840}
-      cy={height}
-      r={2 + i % 4}
-      style.animation-delay="{-i * 370}ms"
-      style.animation-duration="{2200 + (i * 290) % 1700}ms"
-    />
-  }
-}
-
-// The near side of the oil, which tints whatever is under it.
-view Surface() {
-  ripples = "q18-7 36 0t36 0".repeat(13)
-
-  <g class="surface">
-    <path class="tint" d="M0 {oil_level}{ripples}V{height}H0Z"/>
-    <path class="ripple" d="M0 {oil_level}{ripples}"/>
-  </g>
 }
 
 // A pip for each shade that a face can take without burning.
@@ -161,5 +129,16 @@ view Bracket(sale: Sale) {
   <g class="bracket">
     <path d="M{left} 78q0-14 14-14H{right - 14.0}q14 0 14 14"/>
     <text x={(left + right) / 2.0} y="48">"{sale.word} · {money(sale.cents)}"</text>
+  </g>
+}
+
+// Shows a newcomer the gesture, with a fingertip that crosses a run.
+pub view Nudge(run: Run) {
+  (from, to) = (middle_of(run.first), middle_of(run.last))
+
+  <g class="nudge">
+    <text x={(from + to) / 2.0} y="40">"Drag across these {run.last - run.first + 1}"</text>
+    <path d="M{from} 62H{to}m-14-10 14 10-14 10"/>
+    <circle cx={from} cy="62" r="13" style.--reach="{to - from}px"/>
   </g>
 }

@@ -1,5 +1,5 @@
 // The fryer: the channel of oil, and a numbered knob under each doughnut.
-import ./channel { Channel }
+import ./channel { Channel, Nudge }
 import ./layout
 import ./lesson
 import ./tumble
@@ -8,6 +8,11 @@ import ./row { Doughnut, Face, Place }
 import ./shop
 
 live is_usable = shop.can_flip and not lesson.is_on
+
+live is_newcomer = shop.pick == :numbered(1)
+  and not shop.has_begun
+  and shop.bests.numbered_stars() == 0
+  and not lesson.is_on
 
 // The chef or a hint may hold the paddle under a run, to show what it would do.
 live suggested = if lesson.is_on {
@@ -32,7 +37,11 @@ pub view Fryer() {
         on.pointermove={paddle.slide(event.id, place_of(event))}
         on.pointerup={if is_near(event) { paddle.release(event.id) } else { paddle.lose(event.id) }}
         on.pointercancel={paddle.lose(event.id)}
-      />
+      >
+        if @is_newcomer and @suggested is none and not paddle.is_held {
+          <Nudge run={shop.batch.recipe[0]}/>
+        }
+      </Channel>
     </div>
     <div class="knobs">
       for place, doughnut in lesson.game.row.doughnuts key place {

@@ -52,3 +52,23 @@ test "a flip that's made while another is in the air isn't lost" {
   wait(1s)
   expect tab.count(css(".in-air")) == 0 and tops(tab) == "GLAMBD"
 }
+
+test "a newcomer is shown the first drag, until it's made" {
+  tab = open_tab("/")
+  expect tab.texts(css(".nudge text")) == ["Drag across these 4"]
+  flip(tab, 1, 4)
+  expect tab.count(css(".nudge")) == 0
+  tab.click("Serve")
+  tab.click("Try again")
+  expect tab.count(css(".nudge")) == 0
+}
+
+test "the till counts the flips, and smoke rises from just the doughnut that burnt" {
+  tab = open_tab("/")
+  flip(tab, 1, 5)
+  expect tab.texts(css(".flips")) == ["1 flip, of 10 at most"]
+  for _ in 0..5 { flip(tab, 1, 5) }
+  wait(1s)
+  expect tab.texts(css(".flips")) == ["Burnt on flip 6"]
+  expect tab.count(css(".smoke")) == 6 and tab.count(css(`.smoke[cx="737"]`)) == 1
+}

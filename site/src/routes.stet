@@ -1,6 +1,6 @@
 // Finds the fewest flips that reach a word, or a golden batch, without burning anything.
 import ./distances { Distances }
-import ./row { Doughnut, Row, Run, all_runs, burnt_shade, golden_shade }
+import ./row { Doughnut, Row, Run, all_runs, golden_shade, most_flips }
 
 pub fn to_word(row: Row, word: Str) -> List<Run>? {
   distances = Distances(row, word)
@@ -19,7 +19,7 @@ fn shades_short(doughnut: Doughnut) -> Int {
 
 // `least_flips` mustn't overestimate how far a row is from the goal, and is 0 only at the goal.
 fn shortest(row: Row, least_flips: fn(Row) -> Int) -> List<Run>? {
-  for limit in 0..=2 * (burnt_shade - 1) {
+  for limit in 0..=most_flips {
     var dead_ends = Set<Row>()
     if search(row, limit, least_flips, edit dead_ends) is some(route) { return route }
   }

@@ -7,6 +7,9 @@ pub const row_size = 6
 pub const golden_shade = 3
 pub const burnt_shade = 6
 
+// After this many moves, a doughnut that hasn't burnt is one shade short of it on both faces.
+pub const most_flips = 2 * (burnt_shade - 1)
+
 pub type Place = Int where 0 <= it < row_size
 pub type Letter = u8 where 'A' <= it <= 'Z'
 pub type Shade = Int where 0 <= it <= burnt_shade

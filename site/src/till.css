@@ -2,10 +2,12 @@
   padding: 16px 18px 28px;
   background: #fffdf7;
   /* The paper is torn off along a row of teeth. */
-  mask: conic-gradient(from -45deg at bottom, #0000, #000 1deg 89deg, #0000 90deg) 50% / 16px 100%;
+  mask: conic-gradient(from -45deg at bottom, #0000, #000 1deg 89deg, #0000 90deg) 50% 0 / 16px calc(100% + 1px);
 }
 
-h2 { margin: 0 0 10px; font-family: var(--font-heading); font-size: 1.35rem; font-style: italic; text-align: center; }
+h2 { margin: 0; font-family: var(--font-heading); font-size: 1.35rem; font-style: italic; text-align: center; }
+
+.flips { margin: 0 0 10px; color: #7a4b2c; font-size: 0.85rem; text-align: center; }
 
 .goals { display: grid; gap: 4px; margin: 0; padding: 0; list-style: none; font-size: 0.92rem; }
 .goals li { display: flex; align-items: center; gap: 8px; margin: 0; }

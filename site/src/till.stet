@@ -4,7 +4,7 @@ import ./game { Game, Goal }
 import ./prices { money }
 import ./lesson
 import ./shop
-import ./row { row_size }
+import ./row { most_flips, row_size }
 
 pub view Till() {
   best = shop.bests.best(shop.pick)
@@ -13,6 +13,7 @@ pub view Till() {
     <h2>
       if lesson.is_on { "The chef's recipe" } else { {shop.pick.title()} }
     </h2>
+    <p class="flips">{flips_made(lesson.game)}</p>
     <Goals game={lesson.game}/>
     <Takings game={lesson.game}/>
     <dl class="marks">
@@ -24,6 +25,11 @@ pub view Till() {
       "Watch the chef"
     </button>
   </aside>
+}
+
+fn flips_made(game: Game) -> Text {
+  if game.row.is_burnt() { return "Burnt on flip {game.flips.size}" }
+  "{game.flips.size.with_noun("flip", "flips")}, of {most_flips} at most"
 }
 
 view Goals(game: Game) {
