@@ -38,7 +38,7 @@ body {
   box-shadow: 0 10px 24px #0005;
 }
 
-.counter [role="status"] { display: grid; place-items: center; margin: 0; font-weight: 600; line-height: 1.3; text-align: center; }
+.counter [role="status"] { display: grid; place-items: center; margin: 0; font-size: 1rem; font-weight: 600; line-height: 1.3; text-align: center; }
 .counter .alarm { color: #b3260c; }
 
 .controls { display: flex; flex-wrap: wrap; justify-content: center; gap: 8px; }
@@ -51,7 +51,7 @@ body {
   .counter { padding: 10px 8px; }
   .counter [role="status"] { min-height: 2.6em; font-size: 0.9rem; }
   .controls { gap: 5px; }
-  .controls button { flex: 1 1 auto; min-width: 0; min-height: 44px; padding-inline: 6px; }
+  .controls button { flex: 1 1 auto; gap: 4px; min-width: 0; min-height: 44px; padding-inline: 4px; }
 }
 
 @media (prefers-reduced-motion: reduce) {

@@ -1,4 +1,9 @@
-.shop { background: none; color: var(--cocoa); }
+.shop {
+  /* The fryer is as large as it can be with the counter still in the window. */
+  --shop-width: clamp(940px, (100dvh - 410px) * 2.47 + 358px, 1440px);
+  background: none;
+  color: var(--cocoa);
+}
 
 .awning {
   position: relative;
@@ -7,7 +12,7 @@
   justify-content: space-between;
   gap: 12px;
   margin-bottom: 30px;
-  padding: 8px max(12px, 50% - 590px);
+  padding: 8px calc(max(0px, 50% - var(--shop-width) / 2) + 12px);
   background: var(--berry);
   color: var(--cream);
 }
@@ -24,7 +29,7 @@
   filter: drop-shadow(0 3px 2px #0005);
 }
 
-h1 { margin: 0; font-size: clamp(1.1rem, 4.4vw, 1.9rem); font-style: italic; white-space: nowrap; }
+h1 { margin: 0; font-size: clamp(1rem, 4.8vw, 1.9rem); font-style: italic; white-space: nowrap; }
 
 nav { display: flex; gap: 2px; }
 
@@ -50,19 +55,21 @@ main {
   grid-template-columns: minmax(0, 1fr) 290px;
   align-items: start;
   gap: 24px;
-  max-width: 1204px;
+  max-width: var(--shop-width);
   margin: 0 auto;
   padding: 0 12px 20px;
 }
 
 .kitchen, .wall { display: grid; grid-template-columns: minmax(0, 1fr); gap: 14px; }
 
+.kitchen { container-type: inline-size; }
+
 @media (max-width: 900px) {
   main { grid-template-columns: minmax(0, 1fr); gap: 14px; padding-inline: 6px; }
 }
 
-@media (max-width: 720px) {
+@media (max-width: 820px) {
   .awning { gap: 4px; padding: 4px 4px 4px 10px; }
-  nav button { padding: 0 10px; }
+  nav button { padding: 0 clamp(6px, 2.4vw, 12px); }
   nav span { display: none; }
 }

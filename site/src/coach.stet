@@ -9,7 +9,7 @@ pub fn advice(game: Game) -> Text {
   }
 
   if game.flips.is_empty() {
-    return "Drag across a run of doughnuts to flip it, or click its two ends. Fry {game.batch.featured}!"
+    return "Drag across a run, or pick its two ends. Fry {game.batch.featured}!"
   }
 
   for word in game.batch.orders() {

@@ -50,7 +50,7 @@ pub view Smoke(place: Place) {
       cx={middle_of(place) + F64(i * 47 % 110 - 55)}
       cy={oil_level - 20.0}
       r={20 + i % 3 * 6}
-      style.animation-delay="{i * 400}ms"
+      style.animation-delay="{-i * 400}ms"
     />
   }
 }

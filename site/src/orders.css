@@ -3,7 +3,7 @@
   display: flex;
   align-items: flex-start;
   justify-content: center;
-  gap: clamp(5px, 1.6vw, 18px);
+  gap: clamp(5px, 1.6cqw, 18px);
   margin: 0;
   padding: 4px 0 0;
   list-style: none;
@@ -24,7 +24,7 @@
   display: grid;
   justify-items: center;
   margin: 0;
-  padding: 12px clamp(7px, 1.8vw, 22px) 6px;
+  padding: 12px clamp(7px, 1.8cqw, 22px) 6px;
   border-radius: 0 0 5px 5px;
   background: var(--cream);
   box-shadow: 0 4px 8px #0005;
@@ -37,9 +37,9 @@
 .ticket.ready { background: var(--gold); animation: swing 0.8s 0.4s; }
 @keyframes swing { 25% { rotate: 5deg; } 60% { rotate: -4deg; } }
 
-small { color: #7a4b2c; font-size: clamp(0.62rem, 2vw, 0.78rem); white-space: nowrap; }
-strong { font-size: clamp(0.95rem, 3.4vw, 1.6rem); font-weight: 800; letter-spacing: 0.1em; line-height: 1.2; }
-.featured strong { color: var(--berry); font-size: clamp(1.3rem, 5.4vw, 2.5rem); }
+small { color: #7a4b2c; font-size: clamp(0.62rem, 2cqw, 0.78rem); white-space: nowrap; }
+strong { font-size: clamp(0.95rem, 3.4cqw, 1.6rem); font-weight: 800; letter-spacing: 0.1em; line-height: 1.2; }
+.featured strong { color: var(--berry); font-size: clamp(1.3rem, 5.4cqw, 2.5rem); }
 .featured.ready strong { color: var(--cocoa); }
 .sold strong { opacity: 0.45; }
 
@@ -51,7 +51,7 @@ strong { font-size: clamp(0.95rem, 3.4vw, 1.6rem); font-weight: 800; letter-spac
   border-radius: 5px;
   background: #1c7a46;
   color: #fff;
-  font-size: clamp(0.65rem, 2vw, 0.85rem);
+  font-size: clamp(0.65rem, 2cqw, 0.85rem);
   font-weight: 800;
   text-transform: uppercase;
   rotate: -9deg;

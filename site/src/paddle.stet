@@ -30,6 +30,8 @@ pub fn choose(place: Place) {
 }
 
 pub fn press(pointer: Int, place: Place) {
+  // If this pointer seems to be down already, then the browser never reported its release.
+  lose(pointer)
   if not shop.can_flip or @grip is not none { return }
   @grip = Grip { pointer, is_first_press: @anchor is none }
   @anchor = @anchor else place

@@ -1,5 +1,6 @@
 // The page's state, which is saved as it changes, and everything that the player can do to it.
 import storage
+import ./overlay
 import ./sound
 import ./tumble
 import ./hints { Hint, hint_for }
@@ -9,7 +10,7 @@ import ./records { Best, Records }
 import ./row { Run }
 import ./session { Session, Step }
 
-live saved = storage.slot("session", Session {})
+live saved = storage.slot("session", Session {}, on.outside_change: follow_other_tab())
 live saved_records = storage.slot("records", Records {})
 
 pub live bests = @saved_records.value
@@ -19,6 +20,12 @@ pub live batch = @pick.batch()
 pub live game = @saved.value.play(@batch)
 
 pub live chef_cents = chef_takings(@batch)
+
+// A receipt or a flip in the air would be for a batch that's no longer there.
+fn follow_other_tab() {
+  tumble.stop()
+  if overlay.shown == :receipt { overlay.close() }
+}
 
 pub live can_flip = not @game.row.is_burnt()
 

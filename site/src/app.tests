@@ -1,0 +1,88 @@
+import test_tabs { css, open_blank_tab, open_tab, wait }
+import ./playing { flip, gauges, status, till, tops }
+
+with test_tabs
+
+test "two tabs cook the same batch" {
+  first = open_tab("/")
+  second = open_tab("/")
+  second.click("Doughnut 6")
+  flip(first, 1, 4)
+  wait(1s)
+  expect tops(second) == "GLAZED" and status(second) == "GLAZED is up! Sell it."
+  first.click("Sell GLAZED")
+  wait(1s)
+  second.click("Sell all")
+  wait(1s)
+  expect till(first) == till(second) and till(first).last() == "Total $2.15"
+}
+
+test "a receipt closes when another tab changes its batch" {
+  first = open_tab("/")
+  second = open_tab("/")
+  flip(first, 1, 4)
+  first.click("Serve")
+  wait(1s)
+  expect first.count(css("dialog")) == 1
+  second.click("Start over")
+  wait(1s)
+  expect first.count(css("dialog")) == 0
+}
+
+test "a saved game that can't be read gives way to the first batch" {
+  tab = open_blank_tab()
+  saved = each("nonsense", `{"pick":{"numbered":19}}`, `{"steps":[{"flip":{"first":4,"last":1}}]}`)
+  tab.store(:local, "session", saved)
+  tab.visit("/")
+  flip(tab, 1, 4)
+  expect tops(tab) == "GLAZED"
+}
+
+test "a saved game can't sell what the rules wouldn't" {
+  tab = open_blank_tab()
+  steps =
+    `[{"sell":"LAMB"},{"flip":{"first":0,"last":3}},{"sell":"ZED"},{"sell":"ZED"},{"sell":"GLA"}]`
+  tab.store(:local, "session", "\{\"steps\":{steps}}")
+  tab.visit("/")
+  expect till(tab) == ["ZED 10¢", "Tips for even frying 0¢", "Total 10¢"]
+}
+
+test "the game goes on when nothing can be saved" {
+  tab = open_tab("/")
+  tab.set_storage_full(true)
+  flip(tab, 1, 4)
+  flip(tab, 4, 5)
+  expect tops(tab) == "GLAMBD" and gauges(tab) == "0/2 0/2 0/2 1/1 1/1 0/2"
+}
+
+test "the busiest batch and each dialog fit a small phone" {
+  tab = open_tab("/")
+  tab.resize(340, 700)
+  tab.click("Menu")
+  expect not tab.overflows_horizontally(css("dialog"))
+  tab.click("Batch 18")
+  flip(tab, 1, 1)
+  wait(1s)
+  expect not tab.overflows_horizontally(css("html"))
+  for button in ["Words", "How to play", "Serve"] {
+    tab.click(button)
+    wait(1s)
+    expect not tab.overflows_horizontally(css("dialog"))
+    tab.click("Close")
+  }
+}
+
+test "the controls are in the window on a small laptop" {
+  tab = open_tab("/")
+  tab.resize(1366, 660)
+  tab.click("Menu")
+  tab.click("Batch 18")
+  expect not tab.overflows_horizontally(css(".kitchen"))
+  controls = tab.bounding_box(css(".controls"))
+  expect controls.y + controls.height <= 660.0
+}
+
+test "random steps don't break the page" {
+  set_time_limit(120s)
+  open_tab("/").run_random_steps(80)
+}
