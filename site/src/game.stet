@@ -1,7 +1,7 @@
 // One batch as it's cooked: the flips so far, and the words that have been sold.
 import ./batch { Batch }
 import ./prices { Demand }
-import ./row { Row, Run, is_same_doughnut, row_size }
+import ./row { Row, Run, is_same_doughnut, most_flips, row_size }
 import ./words
 
 // A word, the run that shows it, and its price there.
@@ -13,6 +13,10 @@ pub type Game {
   pub readonly flips: List<Run> = [],
   pub readonly sales: List<Sale> = [],
 }
+  // The row is what these flips make of the batch, so a player who copies a recipe gets its result.
+  claim @row == @batch.start.after(@flips)
+  // Ten moves is the most that a batch can take unburnt.
+  claim @flips.size <= most_flips or (@flips.size == most_flips + 1 and @row.is_burnt())
   // Each of the batch's doughnuts is in the row once, with the two letters that it began with.
   claim every doughnut in @row.doughnuts {
     is_same_doughnut(doughnut, @batch.start.doughnuts[doughnut.id])

@@ -84,9 +84,17 @@ pub fn Row.tops(self) -> Text {
 
 pub fn Row.shows(self, word: Str) -> Bool { @tops().contains(word) }
 
-pub fn Row.is_burnt(self) -> Bool { @doughnuts.any(doughnut => doughnut.is_burnt()) }
+pub fn Row.is_burnt(self) -> Bool {
+  claim result == any it in @doughnuts { max(it.top.shade, it.under.shade) >= 6 }
 
-pub fn Row.is_golden(self) -> Bool { @doughnuts.all(doughnut => doughnut.is_golden()) }
+  @doughnuts.any(doughnut => doughnut.is_burnt())
+}
+
+pub fn Row.is_golden(self) -> Bool {
+  claim result == every it in @doughnuts { 3 <= it.top.shade <= 5 and 3 <= it.under.shade <= 5 }
+
+  @doughnuts.all(doughnut => doughnut.is_golden())
+}
 
 // Turns a run over, which reverses its order and brings up its hidden faces.
 fn Row.turned(self, run: Run) -> Row {
