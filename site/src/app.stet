@@ -9,9 +9,9 @@ import ./orders { Orders }
 import ./overlay
 import ./receipt { Receipt }
 import ./shop
-import ./word_book { WordBook }
 import ./sound
 import ./till { Till }
+import ./word_book { WordBook }
 
 view Page() {
   <div class="shop light" on.keydown={keys.hear(event)}>

@@ -1,10 +1,10 @@
 // The picture of the channel of oil, with the doughnuts and the paddle in it.
 import ./art
 import ./game { Sale }
-import ./prices { money }
 import ./layout { height, middle_of, oil_level, pitch, width }
-import ./row { Doughnut, Face, Place, Row, Run, burnt_shade, golden_shade }
 import ./oil { Oil, Smoke, Splash, Surface }
+import ./prices { money }
+import ./row { Doughnut, Face, Place, Row, Run, burnt_shade, golden_shade }
 import ./tumble { Tumble }
 
 const gauge_offset = art.radius + 17.0

@@ -12,7 +12,7 @@ live message = if paddle.is_held {
   shop.hint?.text else coach.advice(shop.game)
 }
 
-pub fn serve() {
+fn serve() {
   shop.serve()
   overlay.show(:receipt)
 }

@@ -2,10 +2,10 @@
 import ./channel { Channel, Nudge }
 import ./layout
 import ./lesson
-import ./tumble
 import ./paddle
 import ./row { Doughnut, Face, Place }
 import ./shop
+import ./tumble
 
 live is_usable = shop.can_flip and not lesson.is_on
 

@@ -1,14 +1,14 @@
 // The page's state, which is saved as it changes, and everything that the player can do to it.
 import storage
-import ./overlay
-import ./sound
-import ./tumble
+import ./game { Game, Sale, chef_takings }
 import ./hints { Hint, hint_for }
 import ./menu { Pick }
-import ./game { Game, Sale, chef_takings }
+import ./overlay
 import ./records { Best, Records }
 import ./row { Run }
 import ./session { Session, Step }
+import ./sound
+import ./tumble
 
 live saved = storage.slot("session", Session {}, on.outside_change: follow_other_tab())
 live saved_records = storage.slot("records", Records {})

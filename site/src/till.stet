@@ -1,10 +1,10 @@
 // The paper roll beside the fryer, with the goals and the takings so far.
 import icons { Icon }
 import ./game { Game, Goal }
-import ./prices { money }
 import ./lesson
-import ./shop
+import ./prices { money }
 import ./row { most_flips, row_size }
+import ./shop
 
 pub view Till() {
   best = shop.bests.best(shop.pick)
