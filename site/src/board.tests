@@ -12,6 +12,8 @@ test "a batch is opened from the menu, and is still open after a reload" {
   tab.click("Batch 7")
   tab.reload()
   expect tops(tab) == "SDLERN" and tab.texts(css(".ticket strong")) == ["GOLDEN", "SALE", "FERN"]
+  tab.click("Menu")
+  expect tab.texts(css("[aria-current=true] b")) == ["GOLDEN"]
 }
 
 test "choosing the batch that's already open doesn't start it over" {
@@ -86,4 +88,13 @@ test "the last batch leads on to a surprise" {
   tab.click("Serve")
   tab.click("Next batch")
   expect tab.is_visible("Surprise batch")
+}
+
+test "a surprise can't be come back to, so it sets no record" {
+  tab = open_blank_tab()
+  tab.store(:local, "session", `{"pick":{"surprise":8}}`)
+  tab.visit("/")
+  for run in Pick.surprise(8).batch().recipe[..3] { flip(tab, run.first + 1, run.last + 1) }
+  tab.click("Serve")
+  expect tab.is_visible("Next batch") and tab.stored(:local, "records") is none
 }

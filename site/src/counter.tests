@@ -19,6 +19,7 @@ test "each word that shows can be sold once, at the price on its tag" {
   wait(1s)
   expect tags(tab) == ["Sell all $2.15", "GLAZED $1.50", "GLAZE 35¢", "LAZE 20¢", "ZED 10¢"]
   expect tab.texts(css(".bracket text")) == ["GLAZED · $1.50"]
+  expect tab.texts(css(".ticket.ready strong")) == ["GLAZED"]
   tab.click("Sell LAZE")
   tab.click("Sell GLAZED")
   expect tags(tab) == ["Sell all 45¢", "GLAZE 35¢", "ZED 10¢"] and tops(tab) == "GLAZED"
@@ -27,6 +28,11 @@ test "each word that shows can be sold once, at the price on its tag" {
 
   flip(tab, 4, 5)
   expect tags(tab) == ["Sell all 75¢", "GLAM 20¢", "LAMB 45¢", "LAM 10¢"]
+
+  // The bracket spans LAMB, on doughnuts 2 to 5, which go from 144 to 720.
+  wait(1s)
+  expect tab.attribute(css(".bracket path"), "d") == "M160 78q0-14 14-14H690q14 0 14 14"
+  expect tab.texts(css(".ticket.ready strong")) == ["LAMB"]
   tab.click("Sell all")
   expect tags(tab) == [] and goals(tab)[1] == "★ Sell the side orders (1/1)"
   flip(tab, 4, 5)

@@ -12,6 +12,8 @@ test "a flip reverses the run, shows its hidden faces, and browns what's in the 
   flip(tab, 5, 4)
   expect tops(tab) == "GLAMBD" and undersides(tab) == "TRSEZO"
   expect gauges(tab) == "0/2 0/2 0/2 1/1 1/1 0/2"
+  expect tab.attribute("Doughnut 1", "aria-description")
+    == "G at shade 0 on top, and T at shade 2 in the oil"
   expect tab.count(css(".channel .under .shade-2")) == 0
   wait(1s)
   expect tab.count(css(".channel .under .shade-2")) == 4

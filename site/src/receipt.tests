@@ -31,7 +31,7 @@ test "serving sells what's still showing, and says how to earn the other stars" 
   tab.click("Serve")
   expect heading(tab)
     == ["Order filled", "For another star, sell LAMB. Frying every face golden is worth a star."]
-  expect stars_of(tab) == "1 of 3 stars"
+  expect stars_of(tab) == "1 of 3 stars" and tab.count(css(".iced")) == 0
   expect sums(tab)[..3] == ["4 words $2.15", "Tips 0¢", "Your total $2.15"]
   tab.click("Back to the fryer")
   tab.click("Serve")
