@@ -13,6 +13,8 @@ pub type Batch {
     doughnut = @start.doughnuts[place]
     doughnut.id == place and doughnut.top.shade == 0 and doughnut.under.shade == 0
   }
+  // Every doughnut has a different letter on each face.
+  claim every doughnut in @start.doughnuts { doughnut.top.letter != doughnut.under.letter }
   // The recipe shows the featured word and every side order, and they can all be sold.
   claim words.is_built_in(@featured)
   claim any flips in 0..=@recipe.size { @start.after(@recipe[..flips]).shows(@featured) }
@@ -23,7 +25,15 @@ pub type Batch {
 
 // Cooks the recipe, and returns a batch only if that goes as promised.
 pub fn Batch.verified(start: Row, featured: Str, sides: [Text], recipe: [Run]) -> Batch? {
+  claim if result is some(batch) {
+    batch.start == start
+      and batch.featured == featured
+      and batch.sides == sides
+      and batch.recipe == recipe
+  }
+
   if not is_fresh(start) { return none }
+  if start.doughnuts.any(it => it.top.letter == it.under.letter) { return none }
   if not words.is_built_in(featured) or not makes(start, recipe, featured) { return none }
   if not sides.all(side => words.is_built_in(side) and makes(start, recipe, side)) { return none }
   if burns(start, recipe) or not start.after(recipe).is_golden() { return none }

@@ -22,3 +22,15 @@ test "a batch starts raw" {
   warmed = start.after([run(1, 6), run(1, 6)])
   expect Batch.verified(warmed, "GLAZED", [], recipe(5)) is none
 }
+
+// No order here needs the letter that's replaced, so only the double can be why it's refused.
+test "no doughnut may have the same letter on both faces" {
+  place = each(0..row_size)
+  jam = Row.raw("JAMJAM", "UVWXYZ")
+  whole_flips = List.filled(6, run(1, 6))
+  expect Batch.verified(jam, "JAM", [], whole_flips) is not none
+
+  var doubled = copy jam
+  doubled.doughnuts[place].under.letter = jam.doughnuts[place].top.letter
+  expect Batch.verified(doubled, "JAM", [], whole_flips) is none
+}

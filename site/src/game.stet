@@ -17,13 +17,14 @@ pub type Game {
   claim @row == @batch.start.after(@flips)
   // Ten moves is the most that a batch can take unburnt.
   claim @flips.size <= most_flips or (@flips.size == most_flips + 1 and @row.is_burnt())
-  // Each of the batch's doughnuts is in the row once, with the two letters that it began with.
+  // Each of the batch's doughnuts is in the row once, with the two different letters that it began with.
   claim every doughnut in @row.doughnuts {
     is_same_doughnut(doughnut, @batch.start.doughnuts[doughnut.id])
   }
   claim every a in 0..row_size {
     every b in 0..a { @row.doughnuts[a].id != @row.doughnuts[b].id }
   }
+  claim every doughnut in @row.doughnuts { doughnut.top.letter != doughnut.under.letter }
   // Every move has browned every doughnut once, on one face or the other.
   claim every doughnut in @row.doughnuts {
     doughnut.top.shade + doughnut.under.shade == @flips.size
