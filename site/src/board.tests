@@ -98,3 +98,27 @@ test "a surprise can't be come back to, so it sets no record" {
   tab.click("Serve")
   expect tab.is_visible("Next batch") and tab.stored(:local, "records") is none
 }
+
+test "results that were saved on an earlier visit stay with their own batches" {
+  tab = open_blank_tab()
+  bests = [
+    `[{"numbered":18},{"stars":2,"cents":300}]`,
+    `[{"daily":"2027-02-28"},{"stars":3,"cents":999}]`,
+    `[{"daily":"2027-03-01"},{"stars":1,"cents":120}]`,
+  ]
+
+  tab.store(:local, "records", "\{\"bests\":[{bests.join(",")}]}")
+  tab.visit("/")
+  tab.click("Menu")
+  expect choices(tab)[16..] == ["BAKERY ☆ ☆ ☆ Batch 17", "DEVOUR ★ ★ ☆ Best $3.00"]
+  expect tab.texts(css(".specials .choice"))[0] == "Today's special ★ ☆ ☆ Best $1.20"
+
+  // CRUNCH shows on the third flip of this day's recipe.
+  tab.click("Special for 2027-03-01")
+  for (first, last) in [(1, 1), (2, 5), (1, 3)] { flip(tab, first, last) }
+  tab.click("Serve")
+  tab.reload()
+  tab.click("Menu")
+  expect tab.texts(css(".specials .choice"))[0] == "Today's special ★ ☆ ☆ Best $1.60"
+  expect tab.texts(css(".tally")) == ["2 of 54 stars"]
+}
