@@ -7,11 +7,11 @@ import ./shop
 import ./words
 
 pub view WordBook() {
-  live possible = spellable(shop.batch.start, words.all)
+  live possible = spellable(shop.batch.start, words.all.list)
 
   <Card title="Words in this batch">
     <p>
-      "These doughnuts can spell {@possible.size} of the {words.all.size.with_commas()} built-in words. "
+      "These doughnuts can spell {@possible.size} of the {words.all.list.size.with_commas()} built-in words. "
       "You won't reach them all before something burns, so choose."
     </p>
     for size in reverse words.shortest_word..=row_size {

@@ -1,8 +1,8 @@
 import ./row { row_size }
 
 test "every word is in capitals, fits the row, and is listed once" {
-  expect all.size > 5800 and Set.of(all).size == all.size
-  for word in all {
+  expect all.list.size > 5800 and Set.of(all.list).size == all.list.size
+  for word in all.list {
     expect shortest_word <= word.size <= row_size
     expect word.bytes.all(letter => letter is 'A'..='Z')
     expect is_built_in(word)
