@@ -17,7 +17,8 @@ pub type Game {
   claim @row == @batch.start.after(@flips)
   // Ten moves is the most that a batch can take unburnt.
   claim @flips.size <= most_flips or (@flips.size == most_flips + 1 and @row.is_burnt())
-  // Each of the batch's doughnuts is in the row once, with the two different letters that it began with.
+  // Each of the batch's doughnuts is in the row once, with the two different letters that it began
+  // with.
   claim every doughnut in @row.doughnuts {
     is_same_doughnut(doughnut, @batch.start.doughnuts[doughnut.id])
   }
@@ -54,8 +55,16 @@ pub fn Game.flip(edit self, run: Run) -> ignorable Bool {
 
 pub fn Game.has_sold(self, word: Str) -> Bool { @sales.any(sale => sale.word == word) }
 
+// Any built-in word that shows along the row can be sold, once.
+pub spec fn Game.is_for_sale(self, word: Str) -> Bool {
+  words.all.list.has(word) and @row.shows(word) and every sale in @sales { sale.word != word }
+}
+
 // What this word would sell for now, or none if it can't be sold.
 fn Game.offer_for(self, word: Str) -> Sale? {
+  claim (result is not none) == @is_for_sale(word)
+  claim if result is some(offer) { offer.word == word }
+
   if word.is_empty() or not words.is_built_in(word) or @has_sold(word) { return none }
   first = try @row.tops().find_bytes(word)
   run = Run { first, last: first + word.size - 1 }
@@ -75,13 +84,23 @@ fn Game.demand_for(self, word: Str) -> Demand {
 
 // Every word that can be sold now, longest first.
 pub fn Game.offers(self) -> List<Sale> {
+  claim every word in words.all.list {
+    if @is_for_sale(word) {
+      any offer in result { offer.word == word }
+    }
+  }
+
+  claim every offer in result { @is_for_sale(offer.word) }
+  claim every a in 0..result.size {
+    every b in 0..a { result[a].word != result[b].word }
+  }
+
   words.found_in(@row.tops()).filter_map(word => @offer_for(word))
 }
 
 // Selling isn't a move, so the doughnuts stay where they are and nothing browns.
 pub fn Game.sell(edit self, word: Str) -> ignorable Bool {
-  spec is_for_sale = not word.is_empty() and words.is_built_in(word) and old @row.shows(word)
-  claim result == (is_for_sale and not old @has_sold(word))
+  claim result == (old self).is_for_sale(word)
   claim if result { @has_sold(word) and @word_cents() > old @word_cents() }
   claim if not result { identical(self, old self) }
   claim every sale in old @sales { @sales.has(sale) }
@@ -93,6 +112,13 @@ pub fn Game.sell(edit self, word: Str) -> ignorable Bool {
 }
 
 pub fn Game.sell_all(edit self) {
+  claim every word in words.all.list {
+    if @row.shows(word) { @has_sold(word) }
+  }
+
+  claim every sale in old @sales { @sales.has(sale) }
+  claim identical(self, Game { ..old self, sales: @sales })
+
   for offer in @offers() { @sell(offer.word) }
 }
 

@@ -27,6 +27,13 @@ test "a word sells once, and only while it shows" {
   expect game.word_cents() == 150
 }
 
+test "words are still offered on the last flips, and after a burn" {
+  expect prices_of(after(recipe(8)).offers()) == ["GLAZED 180", "GLAZE 60", "LAZE 40", "ZED 25"]
+  expect prices_of(after(recipe(9)).offers()) == ["JAM 50"]
+  burnt = after(recipe(10))
+  expect burnt.row.is_burnt() and burnt.offers().size == 4
+}
+
 test "a golden letter adds five cents" {
   expect prices_of(after(recipe(1)).offers()) == ["JAM 35"]
   expect prices_of(after(recipe(5)).offers()) == ["JAM 50"]

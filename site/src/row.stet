@@ -82,7 +82,17 @@ pub fn Row.tops(self) -> Text {
   letters
 }
 
-pub fn Row.shows(self, word: Str) -> Bool { @tops().contains(word) }
+pub fn Row.shows(self, word: Str) -> Bool {
+  claim result == any first in 0..=row_size { @spells_at(word, first) }
+
+  @tops().contains(word)
+}
+
+// Whether the word reads left to right along the top from this place, with no gap.
+pub spec fn Row.spells_at(self, word: Str, first: Int) -> Bool {
+  0 <= first <= row_size - word.size
+    and every i in 0..word.size { @doughnuts[first + i].top.letter == word[i] }
+}
 
 pub fn Row.is_burnt(self) -> Bool {
   claim result == any it in @doughnuts { max(it.top.shade, it.under.shade) >= 6 }
