@@ -60,10 +60,21 @@ pub spec fn Game.is_for_sale(self, word: Str) -> Bool {
   words.all.list.has(word) and @row.shows(word) and every sale in @sales { sale.word != word }
 }
 
+// A tag is for the leftmost run that spells its word, at the listed price of those doughnuts.
+pub spec fn Game.is_true_tag(self, tag: Sale) -> Bool {
+  Run { first, last } = tag.run
+  last - first + 1 == tag.word.size
+    and @row.spells_at(tag.word, first)
+    and (every earlier in 0..first { not @row.spells_at(tag.word, earlier) })
+    and (tag.demand == :featured) == (tag.word == @batch.featured)
+    and (tag.demand == :side) == (tag.word != @batch.featured and @batch.sides.has(tag.word))
+    and tag.cents == prices.listed_price(@row.doughnuts[first..=last], tag.demand)
+}
+
 // What this word would sell for now, or none if it can't be sold.
 fn Game.offer_for(self, word: Str) -> Sale? {
   claim (result is not none) == @is_for_sale(word)
-  claim if result is some(offer) { offer.word == word }
+  claim if result is some(offer) { offer.word == word and @is_true_tag(offer) }
 
   if word.is_empty() or not words.is_built_in(word) or @has_sold(word) { return none }
   first = try @row.tops().find_bytes(word)
@@ -90,7 +101,7 @@ pub fn Game.offers(self) -> List<Sale> {
     }
   }
 
-  claim every offer in result { @is_for_sale(offer.word) }
+  claim every offer in result { @is_for_sale(offer.word) and @is_true_tag(offer) }
   claim every a in 0..result.size {
     every b in 0..a { result[a].word != result[b].word }
   }
@@ -104,7 +115,14 @@ pub fn Game.sell(edit self, word: Str) -> ignorable Bool {
   claim if result { @has_sold(word) and @word_cents() > old @word_cents() }
   claim if not result { identical(self, old self) }
   claim every sale in old @sales { @sales.has(sale) }
-  claim @row == old @row and @flips == old @flips
+  claim identical(self, Game { ..old self, sales: @sales })
+
+  // It adds the word's tag and no other sale, and the takings rise by the price on that tag.
+  claim every tag in old @offers() {
+    if tag.word == word {
+      @sales == old @sales + [tag] and @takings() == old @takings() + tag.cents
+    }
+  }
 
   sale = @offer_for(word) else return false
   @sales.push(sale)
@@ -117,6 +135,7 @@ pub fn Game.sell_all(edit self) {
   }
 
   claim every sale in old @sales { @sales.has(sale) }
+  claim @sales == old @sales + old @offers()
   claim identical(self, Game { ..old self, sales: @sales })
 
   for offer in @offers() { @sell(offer.word) }
@@ -129,7 +148,11 @@ pub fn Game.tip_cents(self) -> Int {
   @row.doughnuts.sum(doughnut => prices.finish_of(doughnut).cents)
 }
 
-pub fn Game.takings(self) -> Int { @word_cents() + @tip_cents() }
+pub fn Game.takings(self) -> Int {
+  claim result == @sales.sum(sale => sale.cents) + @row.doughnuts.sum(prices.listed_tip)
+
+  @word_cents() + @tip_cents()
+}
 
 // Each goal is worth a star.
 pub type Goal = featured | sides | golden

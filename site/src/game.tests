@@ -39,6 +39,12 @@ test "a golden letter adds five cents" {
   expect prices_of(after(recipe(5)).offers()) == ["JAM 50"]
 }
 
+test "a word that shows twice is offered once, at its leftmost run" {
+  twice = Batch.verified(Row.raw("JAMJAM", "UVWXYZ"), "JAM", [], List.filled(6, run(1, 6)))
+  game = Game(twice else panic("that batch is sound"))
+  expect game.offers() == [Sale { word: "JAM", run: run(1, 3), demand: :featured, cents: 110 }]
+}
+
 test "a doughnut's tip goes by how closely its faces match" {
   expect after(recipe(4)).tip_cents() == 0
   expect after(recipe(5)).tip_cents() == 6 * 30

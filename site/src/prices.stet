@@ -20,9 +20,29 @@ pub table for_length(letters: Int) -> Int {
 // The price of the word that's on top of these doughnuts.
 pub fn for_word(doughnuts: [Doughnut], demand: Demand) -> Int {
   claim result > 0
+  claim if 3 <= doughnuts.size <= 6 { result == listed_price(doughnuts, demand) }
 
   golden_letters = doughnuts.count(doughnut => doughnut.top.is_golden())
   for_length(doughnuts.size) + demand.cents + golden_letters * golden_letter_cents
+}
+
+// The price list in README.md, with its figures written out so that a slip above can't change it.
+pub spec fn listed_price(doughnuts: [Doughnut], demand: Demand) -> Int {
+  for_letters = match doughnuts.size {
+    3 => 10
+    4 => 20
+    5 => 35
+    6 => 50
+    else => 0
+  }
+
+  for_order = match demand {
+    :featured => 100
+    :side => 25
+    :passing => 0
+  }
+
+  for_letters + for_order + 5 * doughnuts.count(it => 3 <= it.top.shade <= 5)
 }
 
 // How a doughnut has turned out, and the tip that it earns when it's served.
@@ -36,6 +56,7 @@ pub table Finish | label: Str  | cents: Int {
 
 pub fn finish_of(doughnut: Doughnut) -> Finish {
   claim (result.cents > 0) == doughnut.is_golden()
+  claim result.cents == listed_tip(doughnut)
 
   if doughnut.is_burnt() { return :burnt }
   if not doughnut.is_golden() { return :underdone }
@@ -44,6 +65,12 @@ pub fn finish_of(doughnut: Doughnut) -> Finish {
     1 => :even
     else => :patchy
   }
+}
+
+// A doughnut that's golden on both faces earns 30¢, less 10¢ for each shade between them.
+pub spec fn listed_tip(doughnut: Doughnut) -> Int {
+  is_golden = 3 <= doughnut.top.shade <= 5 and 3 <= doughnut.under.shade <= 5
+  if is_golden { 30 - 10 * gap(doughnut) } else { 0 }
 }
 
 // Cooking more evenly never earns a smaller tip, and it doesn't matter which way up it's served.
