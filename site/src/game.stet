@@ -36,7 +36,11 @@ pub type Game {
     every b in 0..a { @sales[a].word != @sales[b].word }
   }
 
-pub fn Game.new(take batch: Batch) -> Game { Game { row: batch.start, batch } }
+pub fn Game.new(take batch: Batch) -> Game {
+  claim result.batch == batch and result.flips.is_empty() and result.sales.is_empty()
+
+  Game { row: batch.start, batch }
+}
 
 // Makes a move, unless something has burnt, which ends the cooking.
 pub fn Game.flip(edit self, run: Run) -> ignorable Bool {
@@ -45,7 +49,11 @@ pub fn Game.flip(edit self, run: Run) -> ignorable Bool {
     @row == (old @row).flipped(run) and @flips == old @flips + [run]
   }
 
-  claim if result { @sales == old @sales } else { identical(self, old self) }
+  claim if result {
+    @sales == old @sales and @batch == old @batch
+  } else {
+    identical(self, old self)
+  }
 
   if @row.is_burnt() { return false }
   @row = @row.flipped(run)
@@ -171,6 +179,9 @@ pub fn Game.stars(self) -> Int {
   claim 0 <= result <= 3
   claim (result > 0) == (@has_sold(@batch.featured) and not @row.is_burnt())
   claim (result == 3) == (@batch.orders().all(word => @has_sold(word)) and @row.is_golden())
+  claim if result > 0 {
+    (result == 1) == (not @row.is_golden() and any side in @batch.sides { not @has_sold(side) })
+  }
 
   if not @has_met(:featured) { return 0 }
   1 + (if @has_met(:sides) { 1 } else { 0 }) + (if @has_met(:golden) { 1 } else { 0 })
@@ -179,10 +190,22 @@ pub fn Game.stars(self) -> Int {
 // The chef follows the first flips of the recipe, and sells each word as soon as it shows.
 pub fn cooked_by_chef(batch: Batch, flips: Size) -> Game {
   require flips <= batch.recipe.size
+  claim result.batch == batch and result.flips == batch.recipe[..flips]
+  claim not result.row.is_burnt()
+
+  // Every batch can be won, by moves and sales that a player can make.
+  claim if flips == batch.recipe.size { result.stars() == 3 }
 
   var game = Game(batch)
   game.sell_all()
-  for run in batch.recipe[..flips] {
+  for made, run in batch.recipe[..flips] {
+    invariant game.batch == batch and game.flips == batch.recipe[..made]
+    invariant every word in words.all.list {
+      every earlier in 0..=made {
+        if batch.start.after(batch.recipe[..earlier]).shows(word) { game.has_sold(word) }
+      }
+    }
+
     game.flip(run)
     game.sell_all()
   }

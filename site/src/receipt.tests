@@ -38,6 +38,20 @@ test "serving sells what's still showing, and says how to earn the other stars" 
   expect sums(tab)[2] == "Your total $2.15"
 }
 
+test "the orders without the browning earn two stars, and so does the browning without the sides" {
+  tab = open_tab("/")
+  cook_first_batch(tab, flips: 2)
+  tab.click("Serve")
+  expect heading(tab) == ["Nicely fried", "Frying every face golden is worth a star."]
+  expect stars_of(tab) == "2 of 3 stars"
+  tab.click("Try again")
+  for _ in 0..6 { flip(tab, 1, 6) }
+  flip(tab, 1, 4)
+  tab.click("Serve")
+  expect heading(tab) == ["Nicely fried", "For another star, sell LAMB."]
+  expect stars_of(tab) == "2 of 3 stars"
+}
+
 test "a burnt batch earns no stars, even with its featured word sold" {
   tab = open_tab("/")
   cook_first_batch(tab, flips: 1)

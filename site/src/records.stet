@@ -17,6 +17,8 @@ pub fn Records.add(edit self, pick: Pick, score: Best) {
   claim @best(pick).stars == max(score.stars, old @best(pick).stars)
   claim @best(pick).cents == max(score.cents, old @best(pick).cents)
 
+  claim every other: Pick { other == pick or @best(other) == (old self).best(other) }
+
   // Playing never costs anyone what they've earned, on this batch or another.
   claim every other: Pick {
     @best(other).stars >= (old self).best(other).stars
