@@ -17,6 +17,19 @@ test "two tabs cook the same batch" {
   expect till(first) == till(second) and till(first).last() == "Total $2.15"
 }
 
+// This tab hasn't heard of the other's flip, so its own is saved after the burn, and never made.
+test "one Undo takes back a burn, even if two tabs flipped at the same moment" {
+  tab = open_tab("/")
+  for _ in 0..5 { flip(tab, 1, 5) }
+  before = (tops(tab), gauges(tab))
+  theirs = List.filled(6, `{"flip":{"first":0,"last":4}}`)
+  tab.store(:local, "session", "\{\"steps\":[{theirs.join(",")}]}", is_heard: false)
+  flip(tab, 6, 6)
+  expect status(tab) == "You've burnt doughnut 6! Undo that flip, or start over."
+  tab.click("Undo")
+  expect (tops(tab), gauges(tab)) == before
+}
+
 test "a receipt closes when another tab changes its batch" {
   first = open_tab("/")
   second = open_tab("/")

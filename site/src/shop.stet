@@ -54,7 +54,8 @@ pub live has_begun = not @game.flips.is_empty()
 pub fn undo() {
   run = @game.flips.last() else return
   tumble.play(run, is_backward: true)
-  @saved.change(it => it.undo())
+  cooking = copy @batch
+  @saved.change(it => it.undo(cooking))
 }
 
 pub fn start_over() { open(@pick) }
