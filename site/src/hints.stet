@@ -8,6 +8,12 @@ pub data Hint { text: Text, run: Run? = none }
 
 // The featured word comes first, then the side orders, and then the browning.
 pub fn hint_for(game: Game) -> Hint {
+  // Taking a hint never burns anything, and never passes up an order that could be sold now.
+  claim if result.run is some(run) { not game.row.flipped(run).is_burnt() }
+  claim if result.run is not none {
+    every word in game.batch.orders() { game.has_sold(word) or not game.row.shows(word) }
+  }
+
   unsold = game.batch.orders().filter(word => not game.has_sold(word))
   if unsold.first_where(word => game.row.shows(word)) is some(word) {
     return Hint { text: "Sell {word} before you flip." }

@@ -3,13 +3,22 @@ import ./distances { Distances }
 import ./row { Doughnut, Row, Run, all_runs, golden_shade, most_flips }
 
 pub fn to_word(row: Row, word: Str) -> List<Run>? {
+  claim if result is some(route) { is_safe(row, route) }
+
   distances = Distances(row, word)
   if distances.from(row) is none { return none }
   shortest(row, it => distances.from(it) else panic("flips reach every arrangement"))
 }
 
 pub fn to_golden(row: Row) -> List<Run>? {
+  claim if result is some(route) { is_safe(row, route) }
+
   shortest(row, it => it.doughnuts.map(shades_short).max() else 0)
+}
+
+// Whether nothing is burnt now, or after any of these flips.
+pub spec fn is_safe(row: Row, route: [Run]) -> Bool {
+  not row.is_burnt() and (route.is_empty() or is_safe(row.flipped(route[0]), route[1..]))
 }
 
 // Each flip browns only one face of a doughnut, so it needs at least this many.
@@ -34,6 +43,8 @@ fn search(
   least_flips: fn(Row) -> Int,
   edit dead_ends: Set<Row>,
 ) -> List<Run>? {
+  claim if result is some(route) { is_safe(row, route) }
+
   if row.is_burnt() { return none }
   needed = least_flips(row)
   if needed == 0 { return List<Run>() }

@@ -21,8 +21,8 @@ fn plain_distance(row: Row, limit: Int, is_goal: fn(Row) -> Bool) -> Int? {
 }
 
 // Makes this many flips that burn nothing, as far as that can be done.
-fn wander(choices: [u8], flips: Int) -> Row {
-  var row = copy start
+fn wander(from: Row, choices: [u8], flips: Int) -> Row {
+  var row = copy from
   for i in 0..flips {
     safe = all_runs.filter(it => not row.flipped(it).is_burnt())
     if safe.is_empty() { break }
@@ -46,10 +46,19 @@ type Flips = Int where 0 <= it <= 10
 // From seven flips on, the plain search covers every flip that's left.
 test "a route is safe, and as short as a plain search finds" (choices: [u8], flips: Flips) {
   set_time_limit(120s)
-  row = wander(choices, flips)
+  row = wander(start, choices, flips)
   word = sim.one_of(["GLAZED", "JAM", "MAZE"])
   expect_shortest(row, to_word(row, word), 3, it => it.shows(word))
   expect_shortest(row, to_golden(row), 3, it => it.is_golden())
+}
+
+// Unlike the sample, these often have one letter on several doughnuts, as in COFFEE.
+test "so is a route to any order of a real batch" (seed: u32, choices: [u8], flips: Flips) {
+  set_time_limit(120s)
+  batch = Pick.surprise(seed).batch()
+  row = wander(batch.start, choices, flips)
+  word = sim.one_of(batch.orders())
+  expect_shortest(row, to_word(row, word), 3, it => it.shows(word))
 }
 
 test "a route goes the long way round when the short one would burn something" {
