@@ -1,0 +1,131 @@
+// The whole page against a plain model, which is written from README.md and shares only the word
+// list and the way to write money with the game.
+import test_tabs { BrowserTab, css, open_blank_tab }
+import ./playing { first_recipe, flip, gauges, till, tops, undersides }
+import ./prices { money }
+import ./row { Run }
+import ./words
+
+with test_tabs
+
+data Side { letter: Char, shade: Int = 0 }
+data Piece { up: Side, down: Side }
+data Model { pieces: List<Piece>, sold: List<(Text, Int)> = [] }
+
+// Batch 1, whose orders are GLAZED and LAMB.
+fn Model.new() -> Model {
+  pieces = ["BZ", "SA", "RL", "TG", "EM", "DO"].map(pair => {
+    Piece { up: Side { letter: Char(pair[0]) }, down: Side { letter: Char(pair[1]) } }
+  })
+
+  Model { pieces }
+}
+
+fn Model.tops(self) -> Text { @pieces.map(it => "{it.up.letter}").join("") }
+
+fn Model.has_burnt(self) -> Bool { @pieces.any(it => it.down.shade >= 6) }
+
+fn Model.flip(edit self, first: Int, last: Int) {
+  @pieces[first - 1..last].reverse()
+  for place, edit piece in @pieces {
+    if first <= place + 1 <= last { piece = Piece { up: piece.down, down: piece.up } }
+    piece.down.shade += 1
+  }
+}
+
+// Each word for sale and its price, longest first and then from the left.
+fn Model.tags(self) -> List<(Text, Int)> {
+  letters = @tops()
+  var found = List<(Int, Text, Int)>()
+  for word in words.all.list {
+    at = letters.find_bytes(word) else continue
+    if @sold.any(it => it.0 == word) { continue }
+    golden = @pieces[at..at + word.size].count(it => 3 <= it.up.shade <= 5)
+    bonus = if word == "GLAZED" { 100 } else if word == "LAMB" { 25 } else { 0 }
+    found.push((at, word, [10, 20, 35, 50][word.size - 3] + 5 * golden + bonus))
+  }
+
+  found.sorted_by(it => (-it.1.size, it.0)).map(it => (it.1, it.2))
+}
+
+fn Model.tips(self) -> Int {
+  golden = @pieces.filter(it => 3 <= it.up.shade <= 5 and 3 <= it.down.shade <= 5)
+  golden.sum(it => 30 - 10 * (it.up.shade - it.down.shade).abs())
+}
+
+fn expect_same(tab: BrowserTab, model: Model) {
+  expect tops(tab) == model.tops()
+  expect undersides(tab) == model.pieces.map(it => "{it.down.letter}").join("")
+  expect gauges(tab) == model.pieces.map(it => "{it.up.shade}/{min(it.down.shade, 5)}").join(" ")
+  expect tab.is_disabled("Doughnut 1") == model.has_burnt()
+
+  tags = model.tags()
+  verb = if tags.size == 1 { "Sell " } else { "" }
+  expect tab.texts(css(".tag:not(.all)")) == tags.map(it => "{verb}{it.0} {money(it.1)}")
+
+  total = model.sold.sum(it => it.1) + model.tips()
+  expect till(tab)
+    == model.sold.map(it => "{it.0} {money(it.1)}")
+      + ["Tips for even frying {money(model.tips())}", "Total {money(total)}"]
+}
+
+// `recipe` is the flip that the chef would make next, which often brings up a word.
+type Action = flip(Run) | recipe | sell(u8) | sell_all | undo | reload
+
+fn play_both(actions: [Action]) {
+  tab = open_blank_tab()
+  tab.store(:local, "muted", "true")
+  tab.visit("/")
+  var model = Model(), earlier = List<Model>()
+  for action in actions {
+    match action {
+      :flip(_) | :recipe => {
+        if model.has_burnt() { continue }
+        (first, last) = match action {
+          :flip(run) => (run.first + 1, run.last + 1)
+          else => first_recipe[earlier.size % first_recipe.size]
+        }
+
+        flip(tab, first, last)
+        earlier.push(model)
+        model.flip(first, last)
+      }
+      :sell(choice) => {
+        tags = model.tags()
+        if tags.is_empty() { continue }
+        tag = tags[choice % tags.size]
+        tab.click("Sell {tag.0}")
+        model.sold.push(tag)
+      }
+      :sell_all => {
+        tab.press("s")
+        model.sold.append(model.tags())
+      }
+      :undo => {
+        tab.press("u")
+        if earlier.pop() is some(before) { model = before }
+      }
+      :reload => tab.reload()
+    }
+
+    expect_same(tab, model)
+  }
+}
+
+type Actions = List<Action> where it.size <= 12
+
+test "the page plays by the rules" (actions: Actions) {
+  set_time_limit(5m)
+  play_both(actions)
+}
+
+// Generated games seldom last this long. The ninth flip and the eleventh, which burns, show GLAZED.
+test "and goes on doing so to the last flip, and all the way back" {
+  whole_row = Action.flip(Run { first: 0, last: 5 })
+  play_both(
+    List.filled(8, whole_row)
+      + [:flip(Run { first: 0, last: 3 }), :sell(1), whole_row, :sell_all, :reload]
+      + [whole_row, :sell(0), :sell_all]
+      + List.filled(12, Action.undo)
+  )
+}
