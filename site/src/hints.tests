@@ -42,3 +42,14 @@ test "following the hints earns a star on every numbered batch, and burns nothin
     expect game.stars() >= 1
   }
 }
+
+// The first of the shortest ways to BAKERY leaves no time for KELP and KIT.
+test "following the hints through batch 17 earns all three stars" {
+  var game = Game(Pick.numbered(17).batch())
+  while hint_for(game).run is some(next) {
+    game.flip(next)
+    game.sell_all()
+  }
+
+  expect game.stars() == 3
+}
