@@ -1,4 +1,7 @@
+import sim
+import ./game { cooked_by_chef }
 import ./menu { Pick, batch_count }
+import ./row { all_runs }
 import ./samples { glazed, recipe, run }
 
 fn selling_all(runs: [Run]) -> Game {
@@ -30,26 +33,55 @@ test "a hint owns up when the goal is out of reach" {
   expect hint_for(spent) == Hint { text: "No more stars can be won from here. Serve, or undo." }
 }
 
-test "following the hints earns a star on every numbered batch, and burns nothing" {
-  set_time_limit(120s)
-  for number in 1..=batch_count {
-    var game = Game(Pick.numbered(number).batch())
-    while hint_for(game).run is some(next) {
-      expect game.flip(next)
-      game.sell_all()
-    }
-
-    expect game.stars() >= 1
-  }
-}
-
-// The first of the shortest ways to BAKERY leaves no time for KELP and KIT.
-test "following the hints through batch 17 earns all three stars" {
-  var game = Game(Pick.numbered(17).batch())
+// Does as the hints say until they have no flip to suggest, and returns the stars that it ends
+// with.
+fn stars_from_hints(take game: Game) -> Int {
+  game.sell_all()
   while hint_for(game).run is some(next) {
-    game.flip(next)
+    expect game.flip(next) and not game.row.is_burnt()
     game.sell_all()
   }
 
-  expect game.stars() == 3
+  game.stars()
+}
+
+// The first of the shortest ways to batch 17's BAKERY leaves no time for KELP and KIT.
+test "following the hints earns three stars on every numbered batch, and burns nothing" {
+  set_time_limit(120s)
+  for number in 1..=batch_count {
+    expect (number, stars_from_hints(Game(Pick.numbered(number).batch()))) == (number, 3)
+  }
+}
+
+type RecipeFlips = Int where 0 <= it <= 8
+
+test "the hints finish any batch as well as the chef would" (seed: u32, flips: RecipeFlips) {
+  set_time_limit(5m)
+  expect stars_from_hints(cooked_by_chef(Pick.surprise(seed).batch(), flips)) == 3
+}
+
+// The most stars that any flips at all can end with, found by trying them all.
+fn most_stars(game: Game) -> Int {
+  var most = game.stars()
+  for next in all_runs {
+    if most == 3 or game.row.flipped(next).is_burnt() { continue }
+    var later = copy game
+    later.flip(next)
+    for order in game.batch.orders() { later.sell(order) }
+    most = max(most, most_stars(later))
+  }
+
+  most
+}
+
+// The player leaves the recipe at some point, and asks for help after the fifth flip.
+test "the hints win every star that's still to be had" (seed: u32) {
+  set_time_limit(5m)
+  var game = cooked_by_chef(Pick.surprise(seed).batch(), sim.one_of([4, 3, 1]))
+  while game.flips.size < 5 {
+    game.flip(sim.one_of(all_runs))
+    game.sell_all()
+  }
+
+  expect stars_from_hints(game) == most_stars(game)
 }
