@@ -1,12 +1,13 @@
 // Works out what to suggest to a player who's stuck.
 import ./coach { run_name }
 import ./game { Game }
-import ./routes
-import ./row { Run }
+import ./routes { Target }
+import ./row { Row, Run }
 
 pub data Hint { text: Text, run: Run? = none }
 
-// The featured word comes first, then the side orders, and then the browning.
+// A hint keeps every star that can still be won. Within that, it takes the shortest way to the
+// featured word, then to each side order, and then to the browning.
 pub fn hint_for(game: Game) -> Hint {
   // Taking a hint never burns anything, and never passes up an order that could be sold now.
   claim if result.run is some(run) { not game.row.flipped(run).is_burnt() }
@@ -19,15 +20,15 @@ pub fn hint_for(game: Game) -> Hint {
     return Hint { text: "Sell {word} before you flip." }
   }
 
-  for word in unsold {
-    if routes.to_word(game.row, word) is some(route) { return along(route, word) }
-    if word == game.batch.featured {
-      return Hint { text: "{word} can't be made from here without burning. Undo, or start over." }
-    }
+  for target in targets(game, unsold) {
+    route = routes.to(game.row, target) else continue
+    if route.is_empty() { break }
+    return along(route, game.row, target)
   }
 
-  if routes.to_golden(game.row) is some(route) and not route.is_empty() {
-    return along(route, "An all-golden batch")
+  featured = game.batch.featured
+  if not game.has_sold(featured) {
+    return Hint { text: "{featured} can't be made from here without burning. Undo, or start over." }
   }
 
   if game.stars() == 3 {
@@ -37,7 +38,32 @@ pub fn hint_for(game: Game) -> Hint {
   Hint { text: "No more stars can be won from here. Serve, or undo." }
 }
 
-fn along(route: [Run], goal: Str) -> Hint {
-  flips = route.size.with_noun("flip", "flips")
-  Hint { text: "{goal} is {flips} away. Flip {run_name(route[0])}.", run: route[0] }
+// What's left to do for three stars, for two in either way, and for one.
+fn targets(game: Game, unsold: [Text]) -> List<Target> {
+  featured = unsold.filter(word => word == game.batch.featured)
+  [
+    Target { words: unsold, is_golden: true },
+    Target { words: unsold },
+    Target { words: featured, is_golden: true },
+    Target { words: featured },
+  ]
+}
+
+fn along(route: [Run], row: Row, target: Target) -> Hint {
+  var goal = "An all-golden batch", flips = route.size
+  if target.words.first() is some(word) {
+    goal = word
+    flips = flips_until(word, row, route)
+  }
+
+  text = "{goal} is {flips.with_noun("flip", "flips")} away. Flip {run_name(route[0])}."
+  Hint { text, run: route[0] }
+}
+
+fn flips_until(word: Str, row: Row, route: [Run]) -> Size {
+  for flips in 1..=route.size {
+    if row.after(route[..flips]).shows(word) { return flips }
+  }
+
+  panic("a route shows each of its words")
 }

@@ -85,3 +85,18 @@ test "the hints win every star that's still to be had" (seed: u32) {
 
   expect stars_from_hints(game) == most_stars(game)
 }
+
+test "each goal is just as many flips away as the hints say" {
+  var game = Game(Pick.numbered(each(1, 12, 17, 18)).batch())
+  while hint_for(game).run is not none {
+    (goal, some(rest)) = hint_for(game).text.cut_text(" is ") else panic("a hint names its goal")
+    flips = rest.cut(' ').0.to_int() else panic("a hint counts its flips")
+    for _ in 0..flips {
+      expect not game.row.shows(goal) and game.stars() < 3
+      game.flip(hint_for(game).run else panic("the hints stopped short of {goal}"))
+      game.sell_all()
+    }
+
+    expect if goal == "An all-golden batch" { game.row.is_golden() } else { game.row.shows(goal) }
+  }
+}

@@ -2,6 +2,10 @@ import sim
 import ./menu { Pick, Shift }
 import ./samples { run, start }
 
+fn to_word(row: Row, word: Str) -> List<Run>? { to(row, Target { words: [word] }) }
+
+fn to_golden(row: Row) -> List<Run>? { to(row, Target { words: [], is_golden: true }) }
+
 // The fewest flips that reach a goal unburnt, found by trying everything up to a limit.
 fn plain_distance(row: Row, limit: Int, is_goal: fn(Row) -> Bool) -> Int? {
   var rows = Set.of([row])
@@ -59,6 +63,40 @@ test "so is a route to any order of a real batch" (seed: u32, choices: [u8], fli
   row = wander(batch.start, choices, flips)
   word = sim.one_of(batch.orders())
   expect_shortest(row, to_word(row, word), 3, it => it.shows(word))
+}
+
+// The first flip that can show a word, if the other has to show too, and every face end up golden.
+fn plain_soonest(row: Row, word: Str, other: Str, has_other: Bool) -> Int? {
+  is_met = has_other or row.shows(other)
+  if row.is_burnt() { return none }
+  if row.shows(word) {
+    return if can_finish(row, other, is_met) { some(0) } else { none }
+  }
+
+  all_runs
+    .filter_map(it => plain_soonest(row.flipped(it), word, other, is_met))
+    .min()
+    .map(it => it + 1)
+}
+
+fn can_finish(row: Row, other: Str, has_other: Bool) -> Bool {
+  is_met = has_other or row.shows(other)
+  not row.is_burnt()
+    and ((is_met and row.is_golden())
+      or all_runs.any(it => can_finish(row.flipped(it), other, is_met)))
+}
+
+test "a route to several goals meets them all, and the first as soon as it can be" (choices: [u8]) {
+  set_time_limit(120s)
+  row = wander(start, choices, 6)
+  (word, other) = sim.one_of([("JAM", "ZED"), ("LAM", "GAM"), ("MAZE", "ALE")])
+  found = to(row, Target { words: [word, other], is_golden: true })
+  soonest = plain_soonest(row, word, other, false)
+  expect (found is none) == (soonest is none)
+  route = found else return
+  rows = List.filled_by(route.size + 1, flips => row.after(route[..flips]))
+  expect rows.find_where(it => it.shows(word)).map(it => Int(it)) == soonest
+  expect rows.any(it => it.shows(other)) and row.after(route).is_golden()
 }
 
 test "a route goes the long way round when the short one would burn something" {
