@@ -30,6 +30,16 @@ test "one Undo takes back a burn, even if two tabs flipped at the same moment" {
   expect (tops(tab), gauges(tab)) == before
 }
 
+test "Undo in a tab that's behind doesn't take back a flip of another batch" {
+  tab = open_tab("/")
+  flip(tab, 1, 4)
+  theirs = `{"pick":{"numbered":2},"steps":[{"flip":{"first":1,"last":4}},{"sell":"SUGARY"}]}`
+  tab.store(:local, "session", theirs, is_heard: false)
+  tab.click("Undo")
+  tab.reload()
+  expect tops(tab) == "SUGARY" and till(tab).last() == "Total $1.50"
+}
+
 test "a receipt closes when another tab changes its batch" {
   first = open_tab("/")
   second = open_tab("/")
