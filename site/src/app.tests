@@ -1,4 +1,4 @@
-import test_tabs { css, open_blank_tab, open_tab, wait }
+import test_tabs { BrowserTab, css, open_blank_tab, open_tab, wait }
 import ./playing { flip, gauges, status, till, tops }
 
 with test_tabs
@@ -38,6 +38,38 @@ test "Undo in a tab that's behind doesn't take back a flip of another batch" {
   tab.click("Undo")
   tab.reload()
   expect tops(tab) == "SUGARY" and till(tab).last() == "Total $1.50"
+}
+
+// Opens a quiet tab in a browser of its own, with GLAZED showing, and then clicks these.
+fn open_at(clicks: [Str], browser: Str) -> BrowserTab {
+  tab = open_blank_tab(browser: browser)
+  tab.store(:local, "muted", "true")
+  tab.visit("/")
+  flip(tab, 1, 4)
+  for label in clicks { tab.click(label) }
+  tab
+}
+
+test "no button changes a game that its tab hasn't shown" {
+  set_time_limit(120s)
+  first_click = each("", "Doughnut 1", "Menu", "Serve")
+  theirs = each(
+    `{"pick":{"numbered":2},"steps":[{"flip":{"first":0,"last":3}}]}`,
+    `{"pick":{"numbered":1},"steps":[{"flip":{"first":0,"last":3}},{"flip":{"first":3,"last":4}}]}`,
+    `{"pick":{"numbered":1},"steps":[]}`,
+  )
+
+  clicks = [first_click].filter(label => not label.is_empty())
+  within = if first_click is "Menu" | "Serve" { "dialog" } else { "main" }
+  buttons = "{within} button:enabled"
+  labels = open_at(clicks, "first").texts(css(buttons))
+  expect labels.size >= 4
+  for label in labels {
+    tab = open_at(clicks, "for {label}")
+    tab.store(:local, "session", theirs, is_heard: false)
+    tab.click(css(buttons, text: label))
+    expect (label, tab.stored(:local, "session")) == (label, some(Text(theirs)))
+  }
 }
 
 test "a receipt closes when another tab changes its batch" {
