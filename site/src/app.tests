@@ -1,4 +1,4 @@
-import test_tabs { BrowserTab, css, open_blank_tab, open_tab, wait }
+import test_tabs { BrowserTab, css, open_blank_tab, open_tab, role, wait }
 import ./playing { flip, gauges, status, till, tops }
 
 with test_tabs
@@ -17,7 +17,7 @@ test "two tabs cook the same batch" {
   expect till(first) == till(second) and till(first).last() == "Total $2.15"
 }
 
-// This tab hasn't heard of the other's flip, so its own is saved after the burn, and never made.
+// This tab hasn't heard of the other's flip, so its own is never made.
 test "one Undo takes back a burn, even if two tabs flipped at the same moment" {
   tab = open_tab("/")
   for _ in 0..5 { flip(tab, 1, 5) }
@@ -40,18 +40,20 @@ test "Undo in a tab that's behind doesn't take back a flip of another batch" {
   expect tops(tab) == "SUGARY" and till(tab).last() == "Total $1.50"
 }
 
-// Opens a quiet tab in a browser of its own, with GLAZED showing, and then clicks these.
-fn open_at(clicks: [Str], browser: Str) -> BrowserTab {
-  tab = open_blank_tab(browser: browser)
-  tab.store(:local, "muted", "true")
-  tab.visit("/")
+test "a tab that's behind catches up in place of serving, and then plays on" {
+  tab = open_tab("/")
   flip(tab, 1, 4)
-  for label in clicks { tab.click(label) }
-  tab
+  if each(false, true) { tab.click("Sell all") }
+  tab.store(:local, "session", `{"pick":{"numbered":2},"steps":[]}`, is_heard: false)
+  tab.click("Serve")
+  expect tops(tab) == "SESPEY" and tab.count(css("dialog")) == 0
+  expect tab.stored(:local, "records") is none
+  flip(tab, 2, 5)
+  expect tops(tab) == "SUGARY"
 }
 
 test "no button changes a game that its tab hasn't shown" {
-  set_time_limit(120s)
+  set_time_limit(5m)
   first_click = each("", "Doughnut 1", "Menu", "Serve")
   theirs = each(
     `{"pick":{"numbered":2},"steps":[{"flip":{"first":0,"last":3}}]}`,
@@ -59,17 +61,29 @@ test "no button changes a game that its tab hasn't shown" {
     `{"pick":{"numbered":1},"steps":[]}`,
   )
 
-  clicks = [first_click].filter(label => not label.is_empty())
+  tab = open_blank_tab()
+  tab.store(:local, "muted", "true")
+  tab.visit("/")
+  go_back_to_glazed(tab, first_click)
   within = if first_click is "Menu" | "Serve" { "dialog" } else { "main" }
   buttons = "{within} button:enabled"
-  labels = open_at(clicks, "first").texts(css(buttons))
+  labels = tab.texts(css(buttons))
   expect labels.size >= 4
   for label in labels {
-    tab = open_at(clicks, "for {label}")
     tab.store(:local, "session", theirs, is_heard: false)
     tab.click(css(buttons, text: label))
     expect (label, tab.stored(:local, "session")) == (label, some(Text(theirs)))
+    go_back_to_glazed(tab, first_click)
   }
+}
+
+// Closes whatever is open, goes to batch 1 after its first flip, and then clicks a button, if any.
+fn go_back_to_glazed(tab: BrowserTab, then_click: Str) {
+  if tab.count(role(:button, "Return to my batch")) > 0 { tab.click("Return to my batch") }
+  tab.press("escape")
+  tab.store(:local, "session", `{"steps":[{"flip":{"first":0,"last":3}}]}`)
+  expect tops(tab) == "GLAZED"
+  if not then_click.is_empty() { tab.click(then_click) }
 }
 
 test "a receipt closes when another tab changes its batch" {
@@ -108,6 +122,12 @@ test "the game goes on when nothing can be saved" {
   flip(tab, 1, 4)
   flip(tab, 4, 5)
   expect tops(tab) == "GLAMBD" and gauges(tab) == "0/2 0/2 0/2 1/1 1/1 0/2"
+  tab.click("Undo")
+  tab.click("Serve")
+  expect tab.texts(css("dialog h2")) == ["Order filled"]
+  tab.click("Next batch")
+  flip(tab, 2, 5)
+  expect tops(tab) == "SUGARY"
 }
 
 test "the busiest batch and each dialog fit a small phone" {

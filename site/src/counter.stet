@@ -1,7 +1,6 @@
 // The counter under the fryer, with the advice, the words to sell and the other controls.
 import icons { Icon }
 import ./coach
-import ./overlay
 import ./paddle
 import ./prices { money }
 import ./shop
@@ -10,11 +9,6 @@ live message = if paddle.is_held {
   coach.forecast(shop.game.row, paddle.run)
 } else {
   shop.hint?.text else coach.advice(shop.game)
-}
-
-fn serve() {
-  shop.serve()
-  overlay.show(:receipt)
 }
 
 pub fn ask_for_hint() {
@@ -72,7 +66,11 @@ view Controls() {
       <Icon name={icons.lightbulb}/>
       "Hint"
     </button>
-    <button class.primary={shop.game.stars() > 0} disabled={not shop.has_begun} on.click={serve()}>
+    <button
+      class.primary={shop.game.stars() > 0}
+      disabled={not shop.has_begun}
+      on.click={shop.serve()}
+    >
       <Icon name={icons.concierge_bell}/>
       "Serve"
     </button>

@@ -34,7 +34,7 @@ pub fn Session.play(self, batch: Batch) -> Game {
 }
 
 // Goes back to just before the last flip, which also takes back whatever was sold after it.
-// A tab that's behind can save a flip after a burn. That one was never made, so it doesn't count.
+// An old save may have a flip after a burn. That one was never made, so it doesn't count.
 pub fn Session.undo(edit self, batch: Batch) {
   spec made = game_after(batch, old @steps).flips.size
   claim @pick == old @pick

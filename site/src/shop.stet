@@ -27,11 +27,25 @@ fn follow_other_tab() {
   if overlay.shown == :receipt { overlay.close() }
 }
 
+// Every change to the session goes through here. A tab that was frozen, or is a moment behind, may
+// be showing a game that another has moved on from. Then it only catches up, and returns false.
+fn save(next: Session) -> Bool {
+  shown = copy @saved.value
+  @saved.change(it => {
+    if it != shown { return false }
+    it = copy next
+    true
+  })
+}
+
+fn add_steps(take steps: List<Step>) -> Bool {
+  save(Session { pick: @pick, steps: @saved.value.steps + steps })
+}
+
 pub live can_flip = not @game.row.is_burnt()
 
 pub fn flip(run: Run) {
-  if not @can_flip { return }
-  @saved.change(it => it.steps.push(:flip(run)))
+  if not @can_flip or not add_steps([:flip(run)]) { return }
   tumble.play(run)
   sound.flip(run.last - run.first + 1)
   if @game.row.is_burnt() { sound.smoke_alarm() }
@@ -43,32 +57,34 @@ pub fn sell(word: Str) { sell_each(@offers.filter(offer => offer.word == word)) 
 
 pub fn sell_all() { sell_each(copy @offers) }
 
-fn sell_each(sales: [Sale]) {
-  if sales.is_empty() { return }
-  @saved.change(it => it.steps.append(sales.map(sale => Step.sell(sale.word))))
-  sound.sale()
+// Returns false if this tab was behind.
+fn sell_each(sales: [Sale]) -> ignorable Bool {
+  if not add_steps(sales.map(sale => Step.sell(sale.word))) { return false }
+  if not sales.is_empty() { sound.sale() }
+  true
 }
 
 pub live has_begun = not @game.flips.is_empty()
 
 pub fn undo() {
   run = @game.flips.last() else return
-  tumble.play(run, is_backward: true)
-  cooking = copy @batch
-  @saved.change(it => it.undo(cooking))
+  var undone = copy @saved.value
+  undone.undo(@batch)
+  if save(undone) { tumble.play(run, is_backward: true) }
 }
 
 pub fn start_over() { open(@pick) }
 
 pub fn open(chosen: Pick) {
   tumble.stop()
-  @saved.set(Session { pick: chosen })
+  _ = save(Session { pick: chosen })
 }
 
-// Sells whatever is still showing, so that it isn't lost by a slip, and records the result.
-// The batch stays as it is, for a player who wants to go back and do better.
+// Sells whatever is still showing, so that it isn't lost by a slip, shows the receipt and records
+// the result. The batch stays as it is, for a player who wants to go back and do better.
 pub fn serve() {
-  sell_all()
+  if not sell_each(copy @offers) { return }
+  overlay.show(:receipt)
   sound.stars(@game.stars())
   if @game.stars() == 0 or @pick is :surprise(_) { return }
   (served, score) = (@pick, Best { stars: @game.stars(), cents: @game.takings() })
