@@ -41,6 +41,16 @@ test "two clicks choose the two ends, and two on one doughnut flip it alone" {
   expect tops(tab) == "GLAZMD"
 }
 
+test "a drag flips its own run after a stray click" {
+  tab = open_tab("/")
+  press_on(tab, 6)
+  tab.pointer_up()
+  press_on(tab, 1)
+  point(tab, 4)
+  tab.pointer_up()
+  expect tops(tab) == "GLAZED"
+}
+
 test "a drag that runs off the side takes in the last doughnut" {
   tab = open_tab("/")
   press_on(tab, 5)
