@@ -41,14 +41,27 @@ test "two clicks choose the two ends, and two on one doughnut flip it alone" {
   expect tops(tab) == "GLAZMD"
 }
 
-test "a drag flips its own run after a stray click" {
+test "a drag flips the run that it crosses, whichever end was chosen before it" {
+  set_time_limit(120s)
+  (from, to, flipped) = each((1, 4, "GLAZED"), (5, 3, "BSMGLD"), (2, 3, "BLATED"))
   tab = open_tab("/")
-  press_on(tab, 6)
-  tab.pointer_up()
-  press_on(tab, 1)
-  point(tab, 4)
-  tab.pointer_up()
-  expect tops(tab) == "GLAZED"
+  for chosen in 1..=6 {
+    for is_by_key in [false, true] {
+      if is_by_key {
+        tab.press("{chosen}")
+      } else {
+        press_on(tab, chosen)
+        tab.pointer_up()
+      }
+
+      press_on(tab, from)
+      point(tab, to)
+      expect preview(tab) == flipped
+      tab.pointer_up()
+      expect (chosen, tops(tab)) == (chosen, Text(flipped))
+      tab.press("u")
+    }
+  }
 }
 
 test "a drag that runs off the side takes in the last doughnut" {
