@@ -8,8 +8,8 @@ var anchor: Place? = none
 // The place that's being pointed at, which will be the next end.
 var aim: Place = 0
 
-// The pointer that's down in the channel, and whether that same press chose the first end.
-data Grip { pointer: Int, is_first_press: Bool }
+// The pointer that's down in the channel, where it went down, and whether that's the first end.
+data Grip { pointer: Int, from: Place, is_first_press: Bool }
 
 var grip: Grip? = none
 
@@ -33,13 +33,22 @@ pub fn press(pointer: Int, place: Place) {
   // If this pointer seems to be down already, then the browser never reported its release.
   lose(pointer)
   if not shop.can_flip or @grip is not none { return }
-  @grip = Grip { pointer, is_first_press: @anchor is none }
+  @grip = Grip { pointer, from: place, is_first_press: @anchor is none }
   @anchor = @anchor else place
   @aim = place
 }
 
+// A press that leaves its doughnut is a drag, which replaces any end that was chosen before it.
 pub fn slide(pointer: Int, place: Place) {
-  if @grip is none or @grip?.pointer == pointer { @aim = place }
+  if @grip is some(held) {
+    if held.pointer != pointer { return }
+    if place != held.from {
+      @anchor = held.from
+      @grip = Grip { ..held, is_first_press: true }
+    }
+  }
+
+  @aim = place
 }
 
 // A first press that never left its doughnut has chosen only one end, so it waits for the other.

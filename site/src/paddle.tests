@@ -45,6 +45,7 @@ test "a drag flips the run that it crosses, whichever end was chosen before it" 
   set_time_limit(120s)
   (from, to, flipped) = each((1, 4, "GLAZED"), (5, 3, "BSMGLD"), (2, 3, "BLATED"))
   tab = open_tab("/")
+  tab.set_reduced_motion(true)
   for chosen in 1..=6 {
     for is_by_key in [false, true] {
       if is_by_key {
