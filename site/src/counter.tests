@@ -102,3 +102,9 @@ test "a hint shows its flip without making it, and goes when the row changes" {
   tab.click("Hint")
   expect status(tab) == "Sell GLAZED before you flip."
 }
+
+test "a screen reader is told a tag's price" {
+  tab = open_tab("/")
+  flip(tab, 1, 4)
+  expect tab.attribute("Sell GLAZED", "aria-description") == "$1.50"
+}
