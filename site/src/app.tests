@@ -130,6 +130,32 @@ test "the game goes on when nothing can be saved" {
   expect tops(tab) == "SUGARY"
 }
 
+// A button's label replaces its text, so a screen reader is told only that and its description.
+fn expect_prices_spoken(tab: BrowserTab, buttons: Str) {
+  var prices = 0
+  for text in tab.texts(css(buttons)) {
+    button = css(buttons, text: text)
+    spoken = "{tab.name_of(button)} {tab.attribute(button, "aria-description") else ""}"
+    for word in text.words() {
+      if not word.starts_with("$") and not word.ends_with("¢") { continue }
+      expect spoken.words().list().has(word)
+      prices += 1
+    }
+  }
+
+  expect prices > 0
+}
+
+test "every price that a button shows is told to a screen reader too" {
+  tab = open_tab("/")
+  flip(tab, 1, 4)
+  expect_prices_spoken(tab, "main button")
+  tab.click("Serve")
+  tab.click("Close")
+  tab.click("Menu")
+  expect_prices_spoken(tab, "dialog button")
+}
+
 test "the busiest batch and each dialog fit a small phone" {
   tab = open_tab("/")
   tab.resize(340, 700)
