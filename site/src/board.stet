@@ -33,11 +33,12 @@ pub view Board() {
 
 view Choice(pick: Pick, label: Str, detail: Str) {
   best = shop.bests.best(pick)
+  takings = if best.stars > 0 { ", best {money(best.cents)}" } else { "" }
 
   <button
     class="plain choice"
     aria-label={pick.title()}
-    aria-description="{label}, {best.stars} of 3 stars"
+    aria-description="{label}, {best.stars} of 3 stars{takings}"
     aria-current={pick == shop.pick}
     on.click={open(pick)}
   >

@@ -28,15 +28,22 @@ view Offers() {
   <div class="offers" role="group" aria-label="Words to sell" tabindex="-1">
     if shop.offers.is_empty() { <p class="none">"No new word is showing."</p> }
     if shop.offers.size > 1 {
-      <button class="plain tag all" aria-label="Sell all" on.click={shop.sell_all()}>
+      total = money(shop.offers.sum(offer => offer.cents))
+      <button
+        class="plain tag all"
+        aria-label="Sell all"
+        aria-description={total}
+        on.click={shop.sell_all()}
+      >
         <b>"Sell all"</b>
-        " {money(shop.offers.sum(offer => offer.cents))}"
+        " {total}"
       </button>
     }
     for offer in shop.offers {
       <button
         class="plain tag {offer.demand.name}"
         aria-label="Sell {offer.word}"
+        aria-description={money(offer.cents)}
         on.click={shop.sell(offer.word)}
       >
         <b>
