@@ -116,6 +116,21 @@ test "a saved game can't sell what the rules wouldn't" {
   expect till(tab) == ["ZED 10¢", "Tips for even frying 0¢", "Total 10¢"]
 }
 
+// When these were saved, YET sold for 10¢.
+test "a saved game's sale is priced at its better run, and a saved best stays as it was" {
+  tab = open_blank_tab()
+  flips = [(2, 4), (3, 5), (4, 4), (2, 5)].map(((first, last)) => {
+    "\{\"flip\":\{\"first\":{first},\"last\":{last}}}"
+  })
+
+  steps = (flips + [`{"sell":"YET"}`]).join(",")
+  tab.store(:local, "session", "\{\"pick\":\{\"daily\":\"2027-01-20\"},\"steps\":[{steps}]}")
+  tab.store(:local, "records", `{"bests":[[{"daily":"2027-01-20"},{"stars":1,"cents":160}]]}`)
+  tab.visit("/")
+  expect till(tab) == ["YET 15¢", "Tips for even frying 0¢", "Total 15¢"]
+  expect tab.texts(css(".marks div")) == ["The chef takes $5.45", "Your best $1.60"]
+}
+
 test "the game goes on when nothing can be saved" {
   tab = open_tab("/")
   tab.set_storage_full(true)

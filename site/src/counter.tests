@@ -1,5 +1,5 @@
 import test_tabs { BrowserTab, css, open_tab, wait }
-import ./playing { flip, gauges, goals, status, till, tops }
+import ./playing { flip, gauges, goals, open_batch, status, till, tops }
 
 with test_tabs
 
@@ -49,6 +49,25 @@ test "golden letters raise a word's price, and even frying earns tips" {
   expect goals(tab)[2] == "★ Fry every face golden (12/12)"
   tab.click("Sell GLAZED")
   expect till(tab) == ["GLAZED $1.80", "Tips for even frying $1.20", "Total $3.00"]
+}
+
+test "a word that shows twice has one tag, at the run that pays more" {
+  tab = open_batch(`{"daily":"2027-01-20"}`)
+  for (first, last) in [(3, 5), (4, 6), (5, 5), (3, 6)] { flip(tab, first, last) }
+  expect tops(tab) == "YETYET" and tags(tab) == ["Sell YET 15¢"]
+
+  // The bracket spans doughnuts 4 to 6, which go from 432 to 864.
+  wait(1s)
+  expect tab.attribute(css(".bracket path"), "d") == "M448 78q0-14 14-14H834q14 0 14 14"
+  tab.click("Sell YET")
+  expect tags(tab) == [] and till(tab) == ["YET 15¢", "Tips for even frying 0¢", "Total 15¢"]
+}
+
+test "its better run leaves the other words' tags, and their order, alone" {
+  tab = open_batch(`{"daily":"2027-02-07"}`)
+  for (first, last) in [(5, 5), (3, 6), (2, 4), (1, 5)] { flip(tab, first, last) }
+  expect tops(tab) == "TARTAR"
+  expect tags(tab) == ["Sell all 45¢", "TART 20¢", "TAR 15¢", "ART 10¢"]
 }
 
 test "Undo takes back the last flip, its browning, and what was sold after it" {

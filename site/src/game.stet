@@ -68,15 +68,31 @@ pub spec fn Game.is_for_sale(self, word: Str) -> Bool {
   words.all.list.has(word) and @row.shows(word) and every sale in @sales { sale.word != word }
 }
 
-// A tag is for the leftmost run that spells its word, at the listed price of those doughnuts.
+// What a tag's word would sell for on the run that starts at this place.
+spec fn Game.price_at(self, tag: Sale, first: Int) -> Int {
+  prices.listed_price(@row.doughnuts[first..first + tag.word.size], tag.demand)
+}
+
+// A tag is for the run that pays most for its word, or the leftmost of those on a tie, at the
+// listed price of those doughnuts.
 pub spec fn Game.is_true_tag(self, tag: Sale) -> Bool {
   Run { first, last } = tag.run
   last - first + 1 == tag.word.size
     and @row.spells_at(tag.word, first)
-    and (every earlier in 0..first { not @row.spells_at(tag.word, earlier) })
+    and (every earlier in 0..first {
+      if @row.spells_at(tag.word, earlier) { @price_at(tag, earlier) < tag.cents }
+    })
+    and (every later in first + 1..row_size {
+      if @row.spells_at(tag.word, later) { @price_at(tag, later) <= tag.cents }
+    })
     and (tag.demand == :featured) == (tag.word == @batch.featured)
     and (tag.demand == :side) == (tag.word != @batch.featured and @batch.sides.has(tag.word))
     and tag.cents == prices.listed_price(@row.doughnuts[first..=last], tag.demand)
+}
+
+// The tie-break leaves a word only one true tag.
+proof fn one_true_tag(game: Game, a: Sale, b: Sale) {
+  claim if game.is_true_tag(a) and game.is_true_tag(b) and a.word == b.word { a == b }
 }
 
 // What this word would sell for now, or none if it can't be sold.
@@ -85,10 +101,17 @@ fn Game.offer_for(self, word: Str) -> Sale? {
   claim if result is some(offer) { offer.word == word and @is_true_tag(offer) }
 
   if word.is_empty() or not words.is_built_in(word) or @has_sold(word) { return none }
-  first = try @row.tops().find_bytes(word)
-  run = Run { first, last: first + word.size - 1 }
-  demand = @demand_for(word)
-  Sale { word, run, demand, cents: prices.for_word(@row.doughnuts[run.first..=run.last], demand) }
+  (tops, demand) = (@row.tops(), @demand_for(word))
+  var best: Sale? = none
+  for first in 0..=row_size - word.size {
+    if not tops.bytes[first..].starts_with(word) { continue }
+    run = Run { first, last: first + word.size - 1 }
+    cents = prices.for_word(@row.doughnuts[run.first..=run.last], demand)
+    if best is some(earlier) and earlier.cents >= cents { continue }
+    best = Sale { word, run, demand, cents }
+  }
+
+  best
 }
 
 fn Game.demand_for(self, word: Str) -> Demand {
@@ -112,6 +135,13 @@ pub fn Game.offers(self) -> List<Sale> {
   claim every offer in result { @is_for_sale(offer.word) and @is_true_tag(offer) }
   claim every a in 0..result.size {
     every b in 0..a { result[a].word != result[b].word }
+  }
+
+  // Nobody is short-changed: no run of the row would fetch more for a word than its tag asks.
+  claim every offer in result {
+    every first in 0..row_size {
+      if @row.spells_at(offer.word, first) { @price_at(offer, first) <= offer.cents }
+    }
   }
 
   words.found_in(@row.tops()).filter_map(word => @offer_for(word))
@@ -146,7 +176,21 @@ pub fn Game.sell_all(edit self) {
   claim @sales == old @sales + old @offers()
   claim identical(self, Game { ..old self, sales: @sales })
 
-  for offer in @offers() { @sell(offer.word) }
+  tags = @offers()
+  for sold, tag in tags {
+    invariant identical(self, Game { ..old self, sales: @sales })
+    invariant @sales == old @sales + tags[..sold]
+
+    // Earlier sales haven't changed this word's tag.
+    prove @is_for_sale(tag.word) and @is_true_tag(tag)
+    prove every offer in @offers() {
+      if offer.word == tag.word { offer == tag }
+    } by {
+      one_true_tag(self, offer, tag)
+    }
+
+    @sell(tag.word)
+  }
 }
 
 pub fn Game.word_cents(self) -> Int { @sales.sum(sale => sale.cents) }

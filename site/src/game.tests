@@ -1,3 +1,4 @@
+import ./menu { Pick }
 import ./samples { glazed, recipe, run }
 
 fn after(runs: [Run]) -> Game {
@@ -39,10 +40,29 @@ test "a golden letter adds five cents" {
   expect prices_of(after(recipe(5)).offers()) == ["JAM 50"]
 }
 
-test "a word that shows twice is offered once, at its leftmost run" {
+fn jam_twice(runs: [Run]) -> Game {
   twice = Batch.verified(Row.raw("JAMJAM", "UVWXYZ"), "JAM", [], List.filled(6, run(1, 6)))
-  game = Game(twice else panic("that batch is sound"))
-  expect game.offers() == [Sale { word: "JAM", run: run(1, 3), demand: :featured, cents: 110 }]
+  var game = Game(twice else panic("that batch is sound"))
+  for each_run in runs { expect game.flip(each_run) }
+  game
+}
+
+test "a word that shows twice is offered once, at its leftmost run on a tie" {
+  expect jam_twice([]).offers()
+    == [Sale { word: "JAM", run: run(1, 3), demand: :featured, cents: 110 }]
+  expect jam_twice(List.filled(6, run(1, 6))).offers()
+    == [Sale { word: "JAM", run: run(1, 3), demand: :featured, cents: 125 }]
+}
+
+// Four flips of the whole row leave every face at shade 2. Turning two doughnuts over and back then
+// makes just their tops golden.
+test "otherwise it sells at the run that pays more, on either side" {
+  (golden, better) = each((run(1, 2), run(1, 3)), (run(5, 6), run(4, 6)))
+  var game = jam_twice(List.filled(4, run(1, 6)) + [golden, golden])
+  tag = Sale { word: "JAM", run: better, demand: :featured, cents: 120 }
+  expect game.offers() == [tag]
+  expect game.sell("JAM") and not game.sell("JAM")
+  expect game.sales == [tag] and game.offers() == []
 }
 
 test "a doughnut's tip goes by how closely its faces match" {
@@ -77,6 +97,11 @@ test "the chef sells everything that shows" {
   game = cooked_by_chef(glazed(), 6)
   expect prices_of(game.sales) == ["GLAZED 150", "GLAZE 35", "LAZE 20", "ZED 10", "JAM 35"]
   expect game.takings() == 250 + 180 and game.stars() == 3
+}
+
+// On the way, a word shows twice with a golden letter more on the right. At the left it was $4.95.
+test "the chef sells at the better run too" {
+  expect chef_takings(Pick.surprise(9265).batch()) == 500
 }
 
 // The model keeps each doughnut as its two letters and then its two shades, with the top first.

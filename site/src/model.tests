@@ -4,22 +4,32 @@ import test_tabs { BrowserTab, css, open_blank_tab }
 import ./playing { first_recipe, flip, gauges, till, tops, undersides }
 import ./prices { money }
 import ./row { Run }
+import ./samples
 import ./words
 
 with test_tabs
 
 data Side { letter: Char, shade: Int = 0 }
 data Piece { up: Side, down: Side }
-data Model { pieces: List<Piece>, sold: List<(Text, Int)> = [] }
+data Model { deal: Deal, pieces: List<Piece>, sold: List<(Text, Int)> = [] }
 
-// Batch 1, whose orders are GLAZED and LAMB.
-fn Model.new() -> Model {
-  pieces = ["BZ", "SA", "RL", "TG", "EM", "DO"].map(pair => {
-    Piece { up: Side { letter: Char(pair[0]) }, down: Side { letter: Char(pair[1]) } }
+// These are copied from dealt.txt. The two specials can show a word twice.
+table Deal | pick: Str                | tops: Str | undersides: Str | featured: Str | sides: Str {
+  glazed   | `{"numbered":1}`         | "BSRTED"  | "ZALGMO"        | "GLAZED"      | "LAMB"
+  yeasty   | `{"daily":"2027-01-20"}` | "YEYSTE"  | "DMKTIA"        | "YEASTY"      | "KITE YAMS"
+  treats   | `{"daily":"2027-02-07"}` | "EALTTS"  | "ASRRRR"        | "TREATS"      | "SALT EAR"
+}
+
+fn Model.new(deal: Deal) -> Model {
+  pieces = List.filled_by(6, place => {
+    up = Side { letter: Char(deal.tops[place]) }
+    Piece { up, down: Side { letter: Char(deal.undersides[place]) } }
   })
 
-  Model { pieces }
+  Model { deal, pieces }
 }
+
+fn Model.sides(self) -> List<Text> { words.split(@deal.sides) }
 
 fn Model.tops(self) -> Text { @pieces.map(it => "{it.up.letter}").join("") }
 
@@ -33,15 +43,20 @@ fn Model.flip(edit self, first: Int, last: Int) {
   }
 }
 
-// Each word for sale and its price, longest first and then from the left.
+// Each word for sale and its best price, longest first and then from the left.
 fn Model.tags(self) -> List<(Text, Int)> {
   letters = @tops()
   var found = List<(Int, Text, Int)>()
   for word in words.all.list {
     at = letters.find_bytes(word) else continue
     if @sold.any(it => it.0 == word) { continue }
-    golden = @pieces[at..at + word.size].count(it => 3 <= it.up.shade <= 5)
-    bonus = if word == "GLAZED" { 100 } else if word == "LAMB" { 25 } else { 0 }
+    var golden = 0
+    for start in 0..=6 - word.size {
+      if letters[start..start + word.size] != word { continue }
+      golden = max(golden, @pieces[start..start + word.size].count(it => 3 <= it.up.shade <= 5))
+    }
+
+    bonus = if word == @deal.featured { 100 } else if @sides().has(word) { 25 } else { 0 }
     found.push((at, word, [10, 20, 35, 50][word.size - 3] + 5 * golden + bonus))
   }
 
@@ -69,14 +84,15 @@ fn expect_same(tab: BrowserTab, model: Model) {
       + ["Tips for even frying {money(model.tips())}", "Total {money(total)}"]
 }
 
-// `recipe` is the flip that the chef would make next, which often brings up a word.
+// `recipe` is the flip that the chef would make next on batch 1, which often brings up a word.
 type Action = flip(Run) | recipe | sell(u8) | sell_all | undo | reload
 
-fn play_both(actions: [Action]) {
+fn play_both(actions: [Action], deal: Deal = :glazed) {
   tab = open_blank_tab()
+  tab.store(:local, "session", "\{\"pick\":{deal.pick}}")
   tab.store(:local, "muted", "true")
   tab.visit("/")
-  var model = Model(), earlier = List<Model>()
+  var model = Model(deal), earlier = List<Model>()
   for action in actions {
     match action {
       :flip(_) | :recipe => {
@@ -128,4 +144,17 @@ test "and goes on doing so to the last flip, and all the way back" {
       + [whole_row, :sell(0), :sell_all]
       + List.filled(12, Action.undo)
   )
+}
+
+// These flips show YETYET and TARTAR. Turning the whole row over and back browns the letters
+// further, so that the runs' prices part and then meet.
+test "and prices a word that shows twice by the rules" {
+  (deal, runs) = each(
+    (Deal.yeasty, [(3, 5), (4, 6), (5, 5), (3, 6)]),
+    (Deal.treats, [(5, 5), (3, 6), (2, 4), (1, 5)]),
+  )
+
+  opening = runs.map(((first, last)) => Action.flip(samples.run(first, last)))
+  browning = List.filled(each(0, 2, 4), Action.flip(samples.run(1, 6)))
+  play_both(opening + browning + [:sell(1), :reload, :sell_all, :undo], deal: deal)
 }

@@ -1,5 +1,13 @@
 // Steps and readings that the page tests share.
-import test_tabs { BrowserTab, css }
+import test_tabs { BrowserTab, css, open_blank_tab }
+
+// Opens the page on a batch that the menu may not offer today, given as it's saved.
+pub fn open_batch(pick: Str) -> BrowserTab {
+  tab = open_blank_tab()
+  tab.store(:local, "session", "\{\"pick\":{pick}}")
+  tab.visit("/")
+  tab
+}
 
 pub fn flip(tab: BrowserTab, first: Int, last: Int) {
   tab.click("Doughnut {first}")
