@@ -52,7 +52,7 @@ test "a tab that's behind catches up in place of serving, and then plays on" {
   expect tops(tab) == "SUGARY"
 }
 
-test "no button changes a game that its tab hasn't shown" {
+test "no button changes a game that its tab hasn't shown, or records the one that it has" {
   set_time_limit(5m)
   first_click = each("", "Doughnut 1", "Menu", "Serve")
   theirs = each(
@@ -68,11 +68,13 @@ test "no button changes a game that its tab hasn't shown" {
   within = if first_click is "Menu" | "Serve" { "dialog" } else { "main" }
   buttons = "{within} button:enabled"
   labels = tab.texts(css(buttons))
+  records = tab.stored(:local, "records")
   expect labels.size >= 4
   for label in labels {
     tab.store(:local, "session", theirs, is_heard: false)
     tab.click(css(buttons, text: label))
     expect (label, tab.stored(:local, "session")) == (label, some(Text(theirs)))
+    expect (label, tab.stored(:local, "records")) == (label, records)
     go_back_to_glazed(tab, first_click)
   }
 }

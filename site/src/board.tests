@@ -1,9 +1,7 @@
-import test_tabs { BrowserTab, css, open_blank_tab, open_tab }
-import ./playing { cook_first_batch, flip, tops }
+import test_tabs { css, open_blank_tab, open_tab }
+import ./playing { choices, cook_first_batch, flip, tops }
 
 with test_tabs
-
-fn choices(tab: BrowserTab) -> List<Text> { tab.texts(css(".shift .choice")) }
 
 test "a batch is opened from the menu, and is still open after a reload" {
   tab = open_tab("/")

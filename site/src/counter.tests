@@ -1,5 +1,5 @@
 import test_tabs { BrowserTab, css, open_tab, wait }
-import ./playing { flip, gauges, goals, open_batch, status, till, tops }
+import ./playing { flip, gauges, goals, open_muted, status, till, tops }
 
 with test_tabs
 
@@ -52,7 +52,7 @@ test "golden letters raise a word's price, and even frying earns tips" {
 }
 
 test "a word that shows twice has one tag, at the run that pays more" {
-  tab = open_batch(`{"daily":"2027-01-20"}`)
+  tab = open_muted(pick: `{"daily":"2027-01-20"}`)
   for (first, last) in [(3, 5), (4, 6), (5, 5), (3, 6)] { flip(tab, first, last) }
   expect tops(tab) == "YETYET" and tags(tab) == ["Sell YET 15¢"]
 
@@ -64,7 +64,7 @@ test "a word that shows twice has one tag, at the run that pays more" {
 }
 
 test "its better run leaves the other words' tags, and their order, alone" {
-  tab = open_batch(`{"daily":"2027-02-07"}`)
+  tab = open_muted(pick: `{"daily":"2027-02-07"}`)
   for (first, last) in [(5, 5), (3, 6), (2, 4), (1, 5)] { flip(tab, first, last) }
   expect tops(tab) == "TARTAR"
   expect tags(tab) == ["Sell all 45¢", "TART 20¢", "TAR 15¢", "ART 10¢"]

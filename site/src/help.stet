@@ -38,7 +38,8 @@ pub view Help() {
       "A doughnut that's golden on both faces earns a tip of {money(Finish.patchy.cents)} to "
       "{money(Finish.perfect.cents)}, by how well they match. Sell the featured word and burn "
       "nothing for a star. The side orders earn another, and so does an all-golden batch. "
-      "Every batch can win all three, and the chef will show you how."
+      "Every batch can win all three, and the chef will show you how. Leaving a batch keeps its "
+      "stars, just as if you'd served it."
     </p>
     <div class="keys">
       <h3>"Keys"</h3>

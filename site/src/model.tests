@@ -1,7 +1,7 @@
 // The whole page against a plain model, which is written from README.md and shares only the word
 // list and the way to write money with the game.
-import test_tabs { BrowserTab, css, open_blank_tab }
-import ./playing { first_recipe, flip, gauges, till, tops, undersides }
+import test_tabs { BrowserTab, css }
+import ./playing { first_recipe, flip, gauges, open_muted, till, tops, undersides }
 import ./prices { money }
 import ./row { Run }
 import ./samples
@@ -88,10 +88,7 @@ fn expect_same(tab: BrowserTab, model: Model) {
 type Action = flip(Run) | recipe | sell(u8) | sell_all | undo | reload
 
 fn play_both(actions: [Action], deal: Deal = :glazed) {
-  tab = open_blank_tab()
-  tab.store(:local, "session", "\{\"pick\":{deal.pick}}")
-  tab.store(:local, "muted", "true")
-  tab.visit("/")
+  tab = open_muted(pick: deal.pick)
   var model = Model(deal), earlier = List<Model>()
   for action in actions {
     match action {

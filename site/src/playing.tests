@@ -1,10 +1,12 @@
 // Steps and readings that the page tests share.
 import test_tabs { BrowserTab, css, open_blank_tab }
 
-// Opens the page on a batch that the menu may not offer today, given as it's saved.
-pub fn open_batch(pick: Str) -> BrowserTab {
+// Opens the page, on the batch that's given as it's saved, if any. With the sound off, a test
+// doesn't need Chromium, and is much quicker.
+pub fn open_muted(pick: Str? = none) -> BrowserTab {
   tab = open_blank_tab()
-  tab.store(:local, "session", "\{\"pick\":{pick}}")
+  tab.store(:local, "muted", "true")
+  if pick is some(saved) { tab.store(:local, "session", "\{\"pick\":{saved}}") }
   tab.visit("/")
   tab
 }
@@ -38,6 +40,9 @@ pub const first_recipe: List<(Int, Int)> = [
 pub fn till(tab: BrowserTab) -> List<Text> { tab.texts(css(".till .takings div")) }
 
 pub fn goals(tab: BrowserTab) -> List<Text> { tab.texts(css(".till .goals li")) }
+
+// The numbered batches on the menu, which has to be open.
+pub fn choices(tab: BrowserTab) -> List<Text> { tab.texts(css(".shift .choice")) }
 
 pub fn status(tab: BrowserTab) -> Text { tab.texts(css(".counter [role=status]")).join("") }
 

@@ -1,11 +1,47 @@
 // The best that the player has done with each batch.
 import json { Json }
+import ./game { Game }
 import ./menu { Pick, batch_count }
+import ./prices
 
 pub type Stars = Int where 0 <= it <= 3
 
 pub data Best { stars: Stars = 0, cents: Int = 0 }
 pub Best is Json
+
+// What a game puts on record when it's served or left. Words that are still showing count as sold.
+pub fn score_of(pick: Pick, game: Game) -> Best? {
+  // Only a surprise, a burn or an unfilled featured order goes unrecorded.
+  claim (result is none)
+    == (pick is :surprise(_) or game.row.is_burnt() or not is_filled(game, game.batch.featured))
+
+  // Nothing that the player has earned is left out, and nothing is added.
+  claim if result is some(score) {
+    for_sides = if game.batch.sides.all(side => is_filled(game, side)) { 1 } else { 0 }
+    score.stars == 1 + for_sides + (if game.row.is_golden() { 1 } else { 0 })
+  }
+
+  claim if result is some(score) {
+    for_words = game.sales.sum(sale => sale.cents) + game.offers().sum(offer => offer.cents)
+    score.cents == for_words + game.row.doughnuts.sum(prices.listed_tip)
+  }
+
+  served = after_selling_all(game)
+  if served.stars() == 0 or pick is :surprise(_) { return none }
+  Best { stars: served.stars(), cents: served.takings() }
+}
+
+spec fn is_filled(game: Game, order: Str) -> Bool { game.has_sold(order) or game.row.shows(order) }
+
+// Serve sells what's showing before it records the game, and leaving doesn't.
+pub proof fn leaving_records_what_serving_would(pick: Pick, game: Game) {
+  claim score_of(pick, game) == score_of(pick, after_selling_all(game))
+}
+
+fn after_selling_all(take game: Game) -> Game {
+  game.sell_all()
+  game
+}
 
 pub data Records { bests: Map<Pick, Best> = Map() }
 pub Records is Json

@@ -4,7 +4,7 @@ import ./game { Game, Sale, chef_takings }
 import ./hints { Hint, hint_for }
 import ./menu { Pick }
 import ./overlay
-import ./records { Best, Records }
+import ./records { Best, Records, score_of }
 import ./row { Run }
 import ./session { Session, Step }
 import ./sound
@@ -75,9 +75,11 @@ pub fn undo() {
 
 pub fn start_over() { open(@pick) }
 
+// The game that this replaces is recorded as if it had been served, unless this tab was behind.
 pub fn open(chosen: Pick) {
   tumble.stop()
-  _ = save(Session { pick: chosen })
+  (left, score) = (@pick, score_of(@pick, @game))
+  if save(Session { pick: chosen }) { record(left, score) }
 }
 
 // Sells whatever is still showing, so that it isn't lost by a slip, shows the receipt and records
@@ -86,9 +88,12 @@ pub fn serve() {
   if not sell_each(copy @offers) { return }
   overlay.show(:receipt)
   sound.stars(@game.stars())
-  if @game.stars() == 0 or @pick is :surprise(_) { return }
-  (served, score) = (@pick, Best { stars: @game.stars(), cents: @game.takings() })
-  @saved_records.change(it => it.add(served, score))
+  record(@pick, score_of(@pick, @game))
+}
+
+fn record(played: Pick, score: Best?) {
+  earned = score else return
+  @saved_records.change(it => it.add(played, earned))
 }
 
 pub fn draw_surprise() -> Pick { :surprise(u32(Random.below(1_000_000_000))) }

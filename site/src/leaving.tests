@@ -1,0 +1,146 @@
+// What's recorded when the open game is replaced without being served.
+import json
+import test_tabs { BrowserTab, css, wait }
+import time
+import ./menu { Pick }
+import ./playing { choices, cook_first_batch, first_recipe, flip, open_muted, till, tops }
+
+with test_tabs
+
+fn choose(tab: BrowserTab, choice: Str) {
+  tab.click("Menu")
+  tab.click(choice)
+}
+
+// What the menu says of batches 1 and 2, and its tally.
+fn results(tab: BrowserTab) -> List<Text> {
+  tab.click("Menu")
+  shown = choices(tab)[..2] + tab.texts(css(".tally"))
+  tab.click("Close")
+  shown
+}
+
+const no_results: List<Text> = ["GLAZED ☆ ☆ ☆ Batch 1", "SUGARY ☆ ☆ ☆ Batch 2", "0 of 54 stars"]
+
+test "choosing another batch keeps the stars, and shows no receipt" {
+  tab = open_muted()
+  for (first, last) in first_recipe {
+    flip(tab, first, last)
+    tab.press("s")
+  }
+
+  choose(tab, "Batch 2")
+  expect tops(tab) == "SESPEY" and tab.count(css("dialog")) == 0
+  kept: List<Text> = ["GLAZED ★ ★ ★ Best $4.75", "SUGARY ☆ ☆ ☆ Batch 2", "3 of 54 stars"]
+  expect results(tab) == kept
+  tab.reload()
+  expect results(tab) == kept
+}
+
+test "so do Start over and Surprise me, and words that are still showing count as sold" {
+  tab = open_muted()
+  flip(tab, 1, 4)
+  tab.click("Start over")
+  expect tops(tab) == "BSRTED" and till(tab) == ["Tips for even frying 0¢", "Total 0¢"]
+  expect tab.count(css("dialog")) == 0 and results(tab)[0] == "GLAZED ★ ☆ ☆ Best $2.15"
+  flip(tab, 1, 4)
+  tab.click("Sell all")
+  flip(tab, 4, 5)
+  choose(tab, "Surprise me")
+  expect tab.is_visible("Surprise batch") and tab.count(css("dialog")) == 0
+  expect results(tab)[0] == "GLAZED ★ ★ ☆ Best $2.90"
+}
+
+test "a game that was undone or burnt has no stars, and records nothing" {
+  tab = open_muted()
+  cook_first_batch(tab, flips: 1)
+  tab.click("Undo")
+  choose(tab, "Batch 2")
+  expect results(tab) == no_results
+  choose(tab, "Batch 1")
+  cook_first_batch(tab, flips: 1)
+  for _ in 0..5 { flip(tab, 6, 6) }
+  expect tab.is_visible("Burnt on flip 6")
+  tab.click("Start over")
+  expect results(tab) == no_results and tab.stored(:local, "records") is none
+}
+
+test "a reload and choosing the batch that's already open record nothing" {
+  tab = open_muted()
+  cook_first_batch(tab, flips: 2)
+  tab.reload()
+  choose(tab, "Batch 1")
+  expect tops(tab) == "GLAMBD" and tab.stored(:local, "records") is none
+}
+
+// Follows the chef's recipe to three stars, and leaves for batch 1 without serving.
+fn win_and_leave(pick: Pick) -> BrowserTab {
+  tab = open_muted(pick: json.encode(pick))
+  for run in pick.batch().recipe {
+    tab.press("s")
+    flip(tab, run.first + 1, run.last + 1)
+  }
+
+  expect tab.count(css(".goals .met")) == 3
+  choose(tab, "Batch 1")
+  tab
+}
+
+test "leaving a surprise records nothing" {
+  expect win_and_leave(:surprise(8)).stored(:local, "records") is none
+}
+
+test "leaving an earlier day's special records it under that date" {
+  tab = win_and_leave(:daily(time.Date.parse("2027-01-20") else panic("that's a date")))
+  expect tab.stored(:local, "records")
+    == `{"bests":[[{"daily":"2027-01-20"},{"stars":3,"cents":545}]]}`
+}
+
+test "while the chef's recipe is on show, it's the player's own game that's recorded" {
+  (flips, expected) = each((0, "GLAZED ☆ ☆ ☆ Batch 1"), (1, "GLAZED ★ ☆ ☆ Best $2.15"))
+  tab = open_muted()
+  cook_first_batch(tab, flips: flips)
+  tab.click("Watch the chef")
+  for _ in 0..8 { tab.click("Next flip") }
+  choose(tab, "Batch 2")
+  expect results(tab)[0] == expected
+}
+
+test "leaving never lowers a best result, even one that this tab hasn't heard of" {
+  tab = open_muted()
+  cook_first_batch(tab, flips: 2)
+  theirs = [`[{"numbered":1},{"stars":1,"cents":400}]`, `[{"numbered":2},{"stars":3,"cents":500}]`]
+  tab.store(:local, "records", "\{\"bests\":[{theirs.join(",")}]}", is_heard: each(true, false))
+  tab.click("Start over")
+  kept: List<Text> = ["GLAZED ★ ★ ☆ Best $4.00", "SUGARY ★ ★ ★ Best $5.00", "5 of 54 stars"]
+  expect results(tab) == kept
+  flip(tab, 1, 4)
+  tab.click("Start over")
+  tab.reload()
+  expect results(tab) == kept
+}
+
+test "another tab sees the result, and doesn't record it against the next batch" {
+  first = open_muted()
+  second = open_muted()
+  flip(first, 1, 4)
+  wait(1s)
+  choose(second, "Batch 2")
+  wait(1s)
+  expect tops(first) == "SESPEY"
+  expect results(first) == ["GLAZED ★ ☆ ☆ Best $2.15", "SUGARY ☆ ☆ ☆ Batch 2", "1 of 54 stars"]
+}
+
+test "the stars last for this visit when nothing can be saved" {
+  tab = open_muted()
+  tab.set_storage_full(true)
+  flip(tab, 1, 4)
+  choose(tab, "Batch 2")
+  expect tops(tab) == "SESPEY" and results(tab)[0] == "GLAZED ★ ☆ ☆ Best $2.15"
+}
+
+test "How to play says so" {
+  tab = open_muted()
+  tab.click("How to play")
+  expect tab.has_text(css("dialog"), "Leaving a batch keeps its stars")
+}
