@@ -3,14 +3,9 @@ import json
 import test_tabs { BrowserTab, css, wait }
 import time
 import ./menu { Pick }
-import ./playing { choices, cook_first_batch, first_recipe, flip, open_muted, till, tops }
+import ./playing { choices, choose, cook_first_batch, first_recipe, flip, open_muted, till, tops }
 
 with test_tabs
-
-fn choose(tab: BrowserTab, choice: Str) {
-  tab.click("Menu")
-  tab.click(choice)
-}
 
 // What the menu says of batches 1 and 2, and its tally.
 fn results(tab: BrowserTab) -> List<Text> {

@@ -1,7 +1,7 @@
 // The whole page against a plain model, which is written from README.md and shares only the word
 // list and the way to write money with the game.
 import test_tabs { BrowserTab, css }
-import ./playing { first_recipe, flip, gauges, open_muted, till, tops, undersides }
+import ./playing { choose, first_recipe, flip, gauges, open_muted, till, tops, undersides }
 import ./prices { money }
 import ./row { Run }
 import ./samples
@@ -68,7 +68,23 @@ fn Model.tips(self) -> Int {
   golden.sum(it => 30 - 10 * (it.up.shade - it.down.shade).abs())
 }
 
-fn expect_same(tab: BrowserTab, model: Model) {
+fn Model.takings(self) -> Int { @sold.sum(it => it.1) + @tips() }
+
+data Score { stars: Int = 0, cents: Int = 0 }
+
+// The best result once this game has been served or left.
+fn Model.best(self, before: Score) -> Score {
+  var served = copy self
+  served.sold.append(@tags())
+  sold = served.sold.map(it => it.0)
+  if @has_burnt() or not sold.has(@deal.featured) { return before }
+  var stars = 1
+  if @sides().all(side => sold.has(side)) { stars += 1 }
+  if @pieces.all(it => 3 <= it.up.shade <= 5 and 3 <= it.down.shade <= 5) { stars += 1 }
+  Score { stars: max(before.stars, stars), cents: max(before.cents, served.takings()) }
+}
+
+fn expect_same(tab: BrowserTab, model: Model, best: Score) {
   expect tops(tab) == model.tops()
   expect undersides(tab) == model.pieces.map(it => "{it.down.letter}").join("")
   expect gauges(tab) == model.pieces.map(it => "{it.up.shade}/{min(it.down.shade, 5)}").join(" ")
@@ -78,18 +94,30 @@ fn expect_same(tab: BrowserTab, model: Model) {
   verb = if tags.size == 1 { "Sell " } else { "" }
   expect tab.texts(css(".tag:not(.all)")) == tags.map(it => "{verb}{it.0} {money(it.1)}")
 
-  total = model.sold.sum(it => it.1) + model.tips()
   expect till(tab)
     == model.sold.map(it => "{it.0} {money(it.1)}")
-      + ["Tips for even frying {money(model.tips())}", "Total {money(total)}"]
+      + ["Tips for even frying {money(model.tips())}", "Total {money(model.takings())}"]
+
+  entry = "[{model.deal.pick},\{\"stars\":{best.stars},\"cents\":{best.cents}}]"
+  saved = if best.stars > 0 { some("\{\"bests\":[{entry}]}") } else { none }
+  expect tab.stored(:local, "records") == saved
 }
 
 // `recipe` is the flip that the chef would make next on batch 1, which often brings up a word.
-type Action = flip(Run) | recipe | sell(u8) | sell_all | undo | reload
+type Action =
+  | flip(Run)
+  | recipe
+  | sell(u8)
+  | sell_all
+  | undo
+  | reload
+  | serve
+  | start_over
+  | visit_batch_2
 
 fn play_both(actions: [Action], deal: Deal = :glazed) {
   tab = open_muted(pick: deal.pick)
-  var model = Model(deal), earlier = List<Model>()
+  var model = Model(deal), earlier = List<Model>(), best = Score {}
   for action in actions {
     match action {
       :flip(_) | :recipe => {
@@ -119,9 +147,28 @@ fn play_both(actions: [Action], deal: Deal = :glazed) {
         if earlier.pop() is some(before) { model = before }
       }
       :reload => tab.reload()
+      :serve => {
+        if earlier.is_empty() { continue }
+        tab.click("Serve")
+        tab.click("Back to the fryer")
+        best = model.best(best)
+        model.sold.append(model.tags())
+      }
+      :start_over | :visit_batch_2 => {
+        if action == :visit_batch_2 {
+          choose(tab, "Batch 2")
+          choose(tab, "Batch 1")
+        } else if not earlier.is_empty() {
+          tab.click("Start over")
+        }
+
+        best = model.best(best)
+        model = Model(deal)
+        earlier.clear()
+      }
     }
 
-    expect_same(tab, model)
+    expect_same(tab, model, best)
   }
 }
 
@@ -141,6 +188,20 @@ test "and goes on doing so to the last flip, and all the way back" {
       + [whole_row, :sell(0), :sell_all]
       + List.filled(12, Action.undo)
   )
+}
+
+// Generated games seldom win more than a star. These follow the recipe to one, two and three, with
+// worse games between, and end with the last flip's words unsold.
+test "and records the same results whether the games are served or left" {
+  set_time_limit(120s)
+  ending = each(Action.serve, Action.start_over, Action.visit_batch_2)
+  var actions = List<Action>()
+  for flips in [1, 2, 1, 5, 8, 3] {
+    for _ in 0..flips { actions.extend([Action.sell_all, Action.recipe]) }
+    actions.extend([ending, Action.start_over])
+  }
+
+  play_both(actions)
 }
 
 // These flips show YETYET and TARTAR. Turning the whole row over and back browns the letters

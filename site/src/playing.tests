@@ -41,6 +41,11 @@ pub fn till(tab: BrowserTab) -> List<Text> { tab.texts(css(".till .takings div")
 
 pub fn goals(tab: BrowserTab) -> List<Text> { tab.texts(css(".till .goals li")) }
 
+pub fn choose(tab: BrowserTab, choice: Str) {
+  tab.click("Menu")
+  tab.click(choice)
+}
+
 // The numbered batches on the menu, which has to be open.
 pub fn choices(tab: BrowserTab) -> List<Text> { tab.texts(css(".shift .choice")) }
 
