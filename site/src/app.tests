@@ -1,5 +1,5 @@
 import test_tabs { BrowserTab, css, open_blank_tab, open_tab, role, wait }
-import ./playing { flip, gauges, status, till, tops }
+import ./playing { choices, flip, gauges, open_muted, status, till, tops }
 
 with test_tabs
 
@@ -52,6 +52,23 @@ test "a tab that's behind catches up in place of serving, and then plays on" {
   expect tops(tab) == "SUGARY"
 }
 
+// The other tab has pressed Undo and flipped 2 to 3, so both games are one step long.
+test "a tab that's behind only catches up with a different game of the same length" {
+  behind = open_muted()
+  flip(behind, 1, 4)
+  behind.store(:local, "session", `{"steps":[{"flip":{"first":1,"last":2}}]}`, is_heard: false)
+  other = open_tab("/")
+  expect tops(behind) == "GLAZED" and tops(other) == "BLATED"
+  if each(true, false) { flip(behind, 5, 6) } else { behind.click("Start over") }
+  wait(1s)
+  for tab in [behind, other] {
+    expect tops(tab) == "BLATED" and tab.is_visible("1 flip, of 10 at most")
+  }
+
+  behind.click("Menu")
+  expect choices(behind)[0] == "GLAZED ☆ ☆ ☆ Batch 1" and behind.stored(:local, "records") is none
+}
+
 test "no button changes a game that its tab hasn't shown, or records the one that it has" {
   set_time_limit(5m)
   first_click = each("", "Doughnut 1", "Menu", "Serve")
@@ -59,6 +76,8 @@ test "no button changes a game that its tab hasn't shown, or records the one tha
     `{"pick":{"numbered":2},"steps":[{"flip":{"first":0,"last":3}}]}`,
     `{"pick":{"numbered":1},"steps":[{"flip":{"first":0,"last":3}},{"flip":{"first":3,"last":4}}]}`,
     `{"pick":{"numbered":1},"steps":[]}`,
+    `{"pick":{"numbered":1},"steps":[{"flip":{"first":1,"last":2}}]}`,
+    `{"pick":{"numbered":1},"steps":[{"flip":{"first":0,"last":3}},{"sell":"ZED"}]}`,
   )
 
   tab = open_blank_tab()
