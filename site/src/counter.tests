@@ -1,5 +1,5 @@
 import test_tabs { BrowserTab, css, open_tab, wait }
-import ./playing { flip, gauges, goals, open_muted, status, till, tops }
+import ./playing { choose, flip, gauges, goals, open_muted, status, till, tops }
 
 with test_tabs
 
@@ -120,6 +120,32 @@ test "a hint shows its flip without making it, and goes when the row changes" {
   expect status(tab) == "GLAZED is up! Sell it." and tab.count(css(".preview")) == 0
   tab.click("Hint")
   expect status(tab) == "Sell GLAZED before you flip."
+}
+
+test "a hint doesn't carry over to another game with as many flips" {
+  tab = open_muted()
+  flip(tab, 1, 4)
+  tab.click("Sell all")
+  tab.click("Hint")
+  expect status(tab) == "LAMB is 1 flip away. Flip 4 to 5."
+  tab.click("Undo")
+  flip(tab, 2, 3)
+  expect status(tab) == "Work toward GLAZED, and keep both sides browning."
+  tab.click("Start over")
+  tab.click("Hint")
+  expect status(tab) == "GLAZED is 1 flip away. Flip 1 to 4."
+  choose(tab, "Batch 2")
+  expect status(tab) == "Drag across a run, or pick its two ends. Fry SUGARY!"
+  expect tab.count(css(".preview")) == 0
+}
+
+test "nor does it outlast a sale" {
+  tab = open_muted()
+  flip(tab, 1, 4)
+  tab.click("Hint")
+  expect status(tab) == "Sell GLAZED before you flip."
+  tab.click("Sell GLAZED")
+  expect status(tab) == "Work toward LAMB, and keep both sides browning."
 }
 
 test "a screen reader is told a tag's price" {
