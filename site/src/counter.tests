@@ -148,6 +148,23 @@ test "nor does it outlast a sale" {
   expect status(tab) == "Work toward LAMB, and keep both sides browning."
 }
 
+test "a hint goes after the side orders when the batch can no longer be all golden" {
+  tab = open_muted()
+  choose(tab, "Batch 6")
+  for (first, last) in [(4, 5), (5, 5), (6, 6), (2, 3), (5, 5), (1, 5)] {
+    flip(tab, first, last)
+    tab.press("s")
+  }
+
+  expect tops(tab) == "ETOFSE" and tab.texts(css(".goals .met")) == ["★ Sell COFFEE"]
+  tab.click("Hint")
+  expect status(tab) == "TINS is 1 flip away. Flip 3 to 4."
+  flip(tab, 3, 4)
+  tab.click("Sell TINS")
+  tab.click("Serve")
+  expect tab.name_of(css(".verdict .stars")) == "2 of 3 stars"
+}
+
 test "a screen reader is told a tag's price" {
   tab = open_tab("/")
   flip(tab, 1, 4)

@@ -86,6 +86,20 @@ test "the hints win every star that's still to be had" (seed: u32) {
   expect stars_from_hints(game) == most_stars(game)
 }
 
+// Generated games seldom spoil the browning while the side orders can still be made. These flips
+// nearly do, and some sixth flips finish the job.
+test "and that includes the side orders' star, once the browning's is lost" {
+  set_time_limit(120s)
+  sixth = all_runs[each(0..all_runs.size)]
+  var game = Game(Pick.numbered(6).batch())
+  for next in [run(4, 5), run(5, 5), run(6, 6), run(2, 3), run(5, 5), sixth] {
+    game.flip(next)
+    game.sell_all()
+  }
+
+  expect stars_from_hints(game) == most_stars(game)
+}
+
 test "each goal is just as many flips away as the hints say" {
   var game = Game(Pick.numbered(each(1, 12, 17, 18)).batch())
   while hint_for(game).run is not none {
