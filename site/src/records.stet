@@ -36,6 +36,12 @@ spec fn is_filled(game: Game, order: Str) -> Bool { game.has_sold(order) or game
 // Serve sells what's showing before it records the game, and leaving doesn't.
 pub proof fn leaving_records_what_serving_would(pick: Pick, game: Game) {
   claim score_of(pick, game) == score_of(pick, after_selling_all(game))
+
+  // Selling them all leaves nothing on offer, so doing it again changes nothing.
+  served = after_selling_all(game)
+  prove every offer in served.offers() { not served.is_for_sale(offer.word) }
+  prove served.offers().is_empty()
+  prove identical(after_selling_all(served), served)
 }
 
 fn after_selling_all(take game: Game) -> Game {
