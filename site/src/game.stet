@@ -178,7 +178,6 @@ pub fn Game.sell_all(edit self) {
 
   tags = @offers()
   for sold, tag in tags {
-    invariant identical(self, Game { ..old self, sales: @sales })
     invariant @sales == old @sales + tags[..sold]
 
     // Earlier sales haven't changed this word's tag.

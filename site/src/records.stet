@@ -37,10 +37,12 @@ spec fn is_filled(game: Game, order: Str) -> Bool { game.has_sold(order) or game
 pub proof fn leaving_records_what_serving_would(pick: Pick, game: Game) {
   claim score_of(pick, game) == score_of(pick, after_selling_all(game))
 
-  // Selling them all leaves nothing on offer, so doing it again changes nothing.
+  // Selling them all leaves nothing on offer.
   served = after_selling_all(game)
   prove every offer in served.offers() { not served.is_for_sale(offer.word) }
   prove served.offers().is_empty()
+
+  // So doing it again changes nothing.
   prove identical(after_selling_all(served), served)
 }
 
