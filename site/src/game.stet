@@ -230,7 +230,30 @@ pub fn Game.stars(self) -> Int {
   1 + (if @has_met(:sides) { 1 } else { 0 }) + (if @has_met(:golden) { 1 } else { 0 })
 }
 
-// The chef follows the first flips of the recipe, and sells each word as soon as it shows.
+// A cook makes these flips, and sells each word as soon as it shows.
+pub fn following(batch: Batch, recipe: [Run]) -> Game {
+  claim result.batch == batch and (result.flips == recipe or result.row.is_burnt())
+  claim result.flips.size <= recipe.size and result.flips == recipe[..result.flips.size]
+  claim if recipe == batch.recipe { result.stars() == 3 }
+
+  var game = Game(batch)
+  game.sell_all()
+  for made, run in recipe {
+    invariant game.batch == batch and game.flips == recipe[..made]
+    invariant every word in words.all.list {
+      every earlier in 0..=made {
+        if batch.start.after(recipe[..earlier]).shows(word) { game.has_sold(word) }
+      }
+    }
+
+    if not game.flip(run) { break }
+    game.sell_all()
+  }
+
+  game
+}
+
+// The chef follows the first flips of the batch's own recipe.
 pub fn cooked_by_chef(batch: Batch, flips: Size) -> Game {
   require flips <= batch.recipe.size
   claim result.batch == batch and result.flips == batch.recipe[..flips]
@@ -239,21 +262,7 @@ pub fn cooked_by_chef(batch: Batch, flips: Size) -> Game {
   // Every batch can be won, by moves and sales that a player can make.
   claim if flips == batch.recipe.size { result.stars() == 3 }
 
-  var game = Game(batch)
-  game.sell_all()
-  for made, run in batch.recipe[..flips] {
-    invariant game.batch == batch and game.flips == batch.recipe[..made]
-    invariant every word in words.all.list {
-      every earlier in 0..=made {
-        if batch.start.after(batch.recipe[..earlier]).shows(word) { game.has_sold(word) }
-      }
-    }
-
-    game.flip(run)
-    game.sell_all()
-  }
-
-  game
+  following(batch, batch.recipe[..flips])
 }
 
 pub fn chef_takings(batch: Batch) -> Int { cooked_by_chef(batch, batch.recipe.size).takings() }
