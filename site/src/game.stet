@@ -192,6 +192,12 @@ pub fn Game.sell_all(edit self) {
   }
 }
 
+// The game once whatever still shows has been sold.
+pub fn Game.as_served(take self) -> Game {
+  @sell_all()
+  self
+}
+
 pub fn Game.word_cents(self) -> Int { @sales.sum(sale => sale.cents) }
 
 // The tips that the doughnuts would earn if they were served now.

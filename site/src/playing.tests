@@ -39,6 +39,8 @@ pub const first_recipe: List<(Int, Int)> = [
 
 pub fn till(tab: BrowserTab) -> List<Text> { tab.texts(css(".till .takings div")) }
 
+pub fn rosette_marks(tab: BrowserTab) -> List<Text> { tab.texts(css(".till .rosettes div")) }
+
 pub fn goals(tab: BrowserTab) -> List<Text> { tab.texts(css(".till .goals li")) }
 
 pub fn choose(tab: BrowserTab, choice: Str) {

@@ -26,7 +26,7 @@ pub fn score_of(pick: Pick, game: Game) -> Best? {
     score.cents == for_words + game.row.doughnuts.sum(prices.listed_tip)
   }
 
-  served = after_selling_all(game)
+  served = game.as_served()
   if served.stars() == 0 or pick is :surprise(_) { return none }
   Best { stars: served.stars(), cents: served.takings() }
 }
@@ -35,20 +35,15 @@ spec fn is_filled(game: Game, order: Str) -> Bool { game.has_sold(order) or game
 
 // Serve sells what's showing before it records the game, and leaving doesn't.
 pub proof fn leaving_records_what_serving_would(pick: Pick, game: Game) {
-  claim score_of(pick, game) == score_of(pick, after_selling_all(game))
+  claim score_of(pick, game) == score_of(pick, game.as_served())
 
   // Selling them all leaves nothing on offer.
-  served = after_selling_all(game)
+  served = game.as_served()
   prove every offer in served.offers() { not served.is_for_sale(offer.word) }
   prove served.offers().is_empty()
 
   // So doing it again changes nothing.
-  prove identical(after_selling_all(served), served)
-}
-
-fn after_selling_all(take game: Game) -> Game {
-  game.sell_all()
-  game
+  prove identical(served.as_served(), served)
 }
 
 pub data Records { bests: Map<Pick, Best> = Map() }

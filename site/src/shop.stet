@@ -1,10 +1,13 @@
 // The page's state, which is saved as it changes, and everything that the player can do to it.
 import storage
+import worker
 import ./game { Game, Sale, chef_takings }
 import ./hints { Hint, hint_for }
+import ./master { Master }
 import ./menu { Pick }
 import ./overlay
 import ./records { Best, Records, score_of }
+import ./rosettes { Marks }
 import ./row { Run }
 import ./session { Session, Step }
 import ./sound
@@ -20,6 +23,20 @@ pub live batch = @pick.batch()
 pub live game = @saved.value.play(@batch)
 
 pub live chef_cents = chef_takings(@batch)
+
+var latest_master: Master? = none
+
+// These are none for a moment after a batch opens.
+live master = if @latest_master is some(it) and it.batch == @batch { some(it) } else { none }
+pub live marks = @master.map(it => Marks { chef: @chef_cents, master: it.cents })
+
+// The search is made on another thread, if there's one to be had, so that play goes on meanwhile.
+task find_master {
+  restart on @batch
+
+  dealt = copy @batch
+  @latest_master = await worker.run(() => Master(dealt)) else Master(dealt)
+}
 
 // A receipt or a flip in the air would be for a batch that's no longer there.
 fn follow_other_tab() {

@@ -25,7 +25,7 @@ h2 { margin: 0; font-family: var(--font-heading); font-size: 1.35rem; font-style
   font-size: 0.9rem;
 }
 
-.marks { display: block; margin: 6px 0 0; color: #7a4b2c; font-family: var(--font-till); font-size: 0.82rem; }
+.marks, .rosettes { display: block; margin: 6px 0 0; color: #7a4b2c; font-family: var(--font-till); font-size: 0.82rem; }
 
 dl div { display: flex; justify-content: space-between; gap: 12px; animation: print 0.3s; }
 dt, dd { margin: 0; color: inherit; font: inherit; }

@@ -1,8 +1,10 @@
 // The paper roll beside the fryer, with the goals and the takings so far.
 import icons { Icon }
+import ./badge { Badge }
 import ./game { Game, Goal }
 import ./lesson
 import ./prices { money }
+import ./rosettes { Rosette, bronze_mark }
 import ./row { most_flips, row_size }
 import ./shop
 
@@ -20,6 +22,7 @@ pub view Till() {
       <Line label="The chef takes" cents={shop.chef_cents}/>
       if best.stars > 0 { <Line label="Your best" cents={best.cents}/> }
     </dl>
+    <Rosettes/>
     <button class="ghost" disabled={lesson.is_on} on.click={lesson.begin()}>
       <Icon name={icons.chef_hat}/>
       "Watch the chef"
@@ -66,6 +69,26 @@ view Takings(game: Game) {
     for sale in game.sales { <Line label={sale.word} cents={sale.cents}/> }
     <Line label="Tips for even frying" cents={game.tip_cents()}/>
     <Line class="total" label="Total" cents={game.takings()}/>
+  </dl>
+}
+
+view Rosettes() {
+  <dl class="rosettes" aria-label="Takings for a rosette, with three stars">
+    for rosette in Rosette.all {
+      <div>
+        <dt><Badge rosette={rosette}>{rosette.title}</Badge></dt>
+        " "
+        <dd>
+          if shop.marks is some(marks) {
+            {money(marks.needed_for(rosette))}
+          } else if rosette == :bronze {
+            {money(bronze_mark(shop.chef_cents))}
+          } else {
+            <span role="img" aria-label="Being worked out">"…"</span>
+          }
+        </dd>
+      </div>
+    }
   </dl>
 }
 

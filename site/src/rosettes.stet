@@ -1,0 +1,52 @@
+// What a three-star game wins for its takings.
+import json { Json }
+import ./game { Game }
+
+pub table Rosette | title: Str {
+  bronze          | "Bronze"
+  silver          | "Silver"
+  gold            | "Gold"
+}
+
+pub Rosette is Json
+
+// Every price and tip is a whole number of these.
+const coin = 5
+
+// The takings that a batch's rosettes are measured against.
+pub data Marks { chef: Int, master: Int } where chef <= master
+
+pub fn bronze_mark(chef: Int) -> Int { chef + coin }
+
+pub fn Marks.needed_for(self, rosette: Rosette) -> Int {
+  claim if rosette == :gold { result == @master }
+
+  // Halfway, rounded up to 5¢.
+  claim if rosette == :silver { result % 5 == 0 and 0 <= 2 * result - (@chef + @master) < 10 }
+
+  match rosette {
+    :bronze => bronze_mark(@chef)
+    :silver => (@chef + @master).ceil_div(2 * coin) * coin
+    :gold => @master
+  }
+}
+
+// The highest rosette that these takings meet.
+fn Marks.met_by(self, cents: Int) -> Rosette? {
+  if cents >= @needed_for(:gold) { return :gold }
+  if cents >= @needed_for(:silver) { return :silver }
+  if cents > @chef { :bronze } else { none }
+}
+
+// Words that are still showing count as sold.
+pub fn Marks.won_by(self, game: Game) -> Rosette? {
+  spec has_stars = game.as_served().stars() == 3
+  spec cents = game.as_served().takings()
+  spec is_silver = cents >= @needed_for(:silver)
+  claim (result == :gold) == (has_stars and cents >= @master)
+  claim (result == :silver) == (has_stars and is_silver and cents < @master)
+  claim (result == :bronze) == (has_stars and cents > @chef and not is_silver and cents < @master)
+
+  served = game.as_served()
+  if served.stars() == 3 { @met_by(served.takings()) } else { none }
+}

@@ -1,0 +1,35 @@
+import ./game { following }
+import ./menu { Pick }
+import ./samples { run }
+
+const first_marks = Marks { chef: 475, master: 940 }
+
+test "silver is halfway, rounded up to 5¢" {
+  expect Rosette.all.map(it => first_marks.needed_for(it)) == [480, 710, 940]
+  expect Marks { chef: 475, master: 935 }.needed_for(:silver) == 705
+}
+
+test "takings win the highest rosette that they meet" {
+  expect [475, 480, 705, 710, 935, 940, 990].map(cents => first_marks.met_by(cents))
+    == [none, :bronze, :bronze, :silver, :silver, :gold, :gold]
+}
+
+test "even if the master is no better than the chef, or only just" {
+  level = Marks { chef: 475, master: 475 }
+  expect level.met_by(470) is none and level.met_by(475) == :gold
+  close = Marks { chef: 475, master: 480 }
+  expect close.met_by(475) is none and close.met_by(480) == :gold
+}
+
+test "words that still show count toward a rosette" {
+  batch = Pick.numbered(1).batch()
+  var game = following(batch, batch.recipe)
+  expect first_marks.won_by(game) is none
+  game.flip(run(3, 5))
+  expect game.takings() <= 475 and first_marks.won_by(game) == :bronze
+}
+
+test "no takings win a rosette without three stars" {
+  game = following(Pick.numbered(1).batch(), [run(1, 4), run(4, 5)])
+  expect game.stars() == 2 and Marks { chef: 5, master: 10 }.won_by(game) is none
+}
