@@ -1,8 +1,10 @@
 // The menu board, where a batch is chosen.
 import locale
+import ./badge { Badge }
 import ./menu { Pick, Shift, batch_count, featured_word }
 import ./overlay { Card }
 import ./prices { money }
+import ./rosettes { Rosette }
 import ./shop
 import ./stars { Stars }
 
@@ -28,17 +30,25 @@ pub view Board() {
       </div>
     }
     <p class="tally">"{shop.bests.numbered_stars()} of {3 * batch_count} stars"</p>
+    <ul class="rosette-tally" aria-label="Rosettes">
+      for rosette in Rosette.all.reversed() {
+        <li>
+          <Badge rosette={rosette}>"{shop.bests.numbered_with(rosette)} {rosette.name}"</Badge>
+        </li>
+      }
+    </ul>
   </Card>
 }
 
 view Choice(pick: Pick, label: Str, detail: Str) {
   best = shop.bests.best(pick)
   takings = if best.stars > 0 { ", best {money(best.cents)}" } else { "" }
+  won = if best.rosette is some(rosette) { ", {rosette.name} rosette" } else { "" }
 
   <button
     class="plain choice"
     aria-label={pick.title()}
-    aria-description="{label}, {best.stars} of 3 stars{takings}"
+    aria-description="{label}, {best.stars} of 3 stars{takings}{won}"
     aria-current={pick == shop.pick}
     on.click={open(pick)}
   >
@@ -49,6 +59,9 @@ view Choice(pick: Pick, label: Str, detail: Str) {
     <small>
       if best.stars > 0 { "Best {money(best.cents)}" } else { {detail} }
     </small>
+    if best.rosette is some(rosette) {
+      " " <small class="won"><Badge rosette={rosette}>{rosette.title}</Badge></small>
+    }
   </button>
 }
 

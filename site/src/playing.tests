@@ -37,6 +37,27 @@ pub const first_recipe: List<(Int, Int)> = [
   (1, 4), (4, 5), (1, 6), (2, 3), (3, 4), (1, 3), (4, 6), (1, 2),
 ]
 
+// The master's recipe for batch 1, which takes $9.40.
+pub const first_master: List<(Int, Int)> = [
+  (1, 4), (4, 5), (5, 5), (3, 6), (1, 5), (4, 4), (1, 4), (6, 6), (5, 6), (3, 6),
+]
+
+// Makes these flips, and sells all after each.
+pub fn cook(tab: BrowserTab, flips: [(Int, Int)]) {
+  for (first, last) in flips {
+    flip(tab, first, last)
+    tab.press("s")
+  }
+}
+
+// What the menu says of batch 1, and its count of each rosette.
+pub fn standing(tab: BrowserTab) -> (Text, Text) {
+  tab.click("Menu")
+  shown = (choices(tab)[0], tab.texts(css(".rosette-tally li")).join(", "))
+  tab.click("Close")
+  shown
+}
+
 pub fn till(tab: BrowserTab) -> List<Text> { tab.texts(css(".till .takings div")) }
 
 pub fn rosette_marks(tab: BrowserTab) -> List<Text> { tab.texts(css(".till .rosettes div")) }

@@ -3,14 +3,18 @@ import json { Json }
 import ./game { Game }
 import ./menu { Pick, batch_count }
 import ./prices
+import ./rosettes { Marks, Rosette, rank }
 
 pub type Stars = Int where 0 <= it <= 3
 
-pub data Best { stars: Stars = 0, cents: Int = 0 }
+pub data Best { stars: Stars = 0, cents: Int = 0, rosette: Rosette? = none }
 pub Best is Json
 
 // What a game puts on record when it's served or left. Words that are still showing count as sold.
-pub fn score_of(pick: Pick, game: Game) -> Best? {
+// Only a game with three stars needs the marks.
+pub fn score_of(pick: Pick, game: Game, marks: Marks?) -> Best? {
+  require marks is not none or game.as_served().stars() < 3
+
   // Only a surprise, a burn or an unfilled featured order goes unrecorded.
   claim (result is none)
     == (pick is :surprise(_) or game.row.is_burnt() or not is_filled(game, game.batch.featured))
@@ -26,16 +30,21 @@ pub fn score_of(pick: Pick, game: Game) -> Best? {
     score.cents == for_words + game.row.doughnuts.sum(prices.listed_tip)
   }
 
+  // The rosette is this game's own, and only three stars win one.
+  claim if result is some(score) and marks is some(known) { score.rosette == known.won_by(game) }
+  claim if result is some(score) and score.stars < 3 { score.rosette is none }
+
   served = game.as_served()
   if served.stars() == 0 or pick is :surprise(_) { return none }
-  Best { stars: served.stars(), cents: served.takings() }
+  Best { stars: served.stars(), cents: served.takings(), rosette: marks?.won_by(game) }
 }
 
 spec fn is_filled(game: Game, order: Str) -> Bool { game.has_sold(order) or game.row.shows(order) }
 
 // Serve sells what's showing before it records the game, and leaving doesn't.
-pub proof fn leaving_records_what_serving_would(pick: Pick, game: Game) {
-  claim score_of(pick, game) == score_of(pick, game.as_served())
+pub proof fn leaving_records_what_serving_would(pick: Pick, game: Game, marks: Marks?) {
+  require marks is not none or game.as_served().stars() < 3
+  claim score_of(pick, game, marks) == score_of(pick, game.as_served(), marks)
 
   // Selling them all leaves nothing on offer.
   served = game.as_served()
@@ -51,10 +60,11 @@ pub Records is Json
 
 pub fn Records.best(self, pick: Pick) -> Best { @bests.get(pick) else Best {} }
 
-// The most stars and the most cents may come from different tries.
+// The most stars and the most cents may come from different tries, so they never decide a rosette.
 pub fn Records.add(edit self, pick: Pick, score: Best) {
   claim @best(pick).stars == max(score.stars, old @best(pick).stars)
   claim @best(pick).cents == max(score.cents, old @best(pick).cents)
+  claim rank(@best(pick).rosette) == max(rank(score.rosette), rank(old @best(pick).rosette))
 
   claim every other: Pick { other == pick or @best(other) == (old self).best(other) }
 
@@ -62,12 +72,18 @@ pub fn Records.add(edit self, pick: Pick, score: Best) {
   claim every other: Pick {
     @best(other).stars >= (old self).best(other).stars
       and @best(other).cents >= (old self).best(other).cents
+      and rank(@best(other).rosette) >= rank((old self).best(other).rosette)
   }
 
   before = @best(pick)
   @bests[pick] = Best {
     stars: max(before.stars, score.stars),
     cents: max(before.cents, score.cents),
+    rosette: if rank(score.rosette) > rank(before.rosette) {
+      score.rosette
+    } else {
+      before.rosette
+    },
   }
 }
 
@@ -75,4 +91,14 @@ pub fn Records.numbered_stars(self) -> Int {
   var stars = 0
   for number in 1..=batch_count { stars += @best(:numbered(number)).stars }
   stars
+}
+
+// How many numbered batches have this as their best rosette.
+pub fn Records.numbered_with(self, rosette: Rosette) -> Int {
+  var batches = 0
+  for number in 1..=batch_count {
+    if @best(:numbered(number)).rosette == rosette { batches += 1 }
+  }
+
+  batches
 }

@@ -27,7 +27,8 @@ data Draft {
   unsold_orders: WordSet,
 }
 
-// `words_in` remembers what each row of letters spells, since the same ones come up again and again.
+// `words_in` remembers what each row of letters spells, since the same ones come up again and
+// again.
 type Kitchen { distances: Distances, words_in: Map<Text, List<Text>> = Map() }
 
 pub fn search(batch: Batch) -> List<Run>? {

@@ -10,6 +10,14 @@ pub table Rosette | title: Str {
 
 pub Rosette is Json
 
+// A better rosette has a higher rank.
+pub table rank(rosette: Rosette?) -> Int {
+  none          => 0
+  some(:bronze) => 1
+  some(:silver) => 2
+  some(:gold)   => 3
+}
+
 // Every price and tip is a whole number of these.
 const coin = 5
 

@@ -38,6 +38,13 @@ task find_master {
   @latest_master = await worker.run(() => Master(dealt)) else Master(dealt)
 }
 
+// Finds the master here and now, for what can't wait for the search.
+fn need_master() -> Master {
+  found = @master else Master(@batch)
+  @latest_master = found
+  found
+}
+
 // A receipt or a flip in the air would be for a batch that's no longer there.
 fn follow_other_tab() {
   tumble.stop()
@@ -95,7 +102,7 @@ pub fn start_over() { open(@pick) }
 // The game that this replaces is recorded as if it had been served, unless this tab was behind.
 pub fn open(chosen: Pick) {
   tumble.stop()
-  (left, score) = (@pick, score_of(@pick, @game))
+  (left, score) = (@pick, score_now())
   if save(Session { pick: chosen }) { record(left, score) }
 }
 
@@ -105,7 +112,13 @@ pub fn serve() {
   if not sell_each(copy @offers) { return }
   overlay.show(:receipt)
   sound.stars(@game.stars())
-  record(@pick, score_of(@pick, @game))
+  record(@pick, score_now())
+}
+
+// A game with three stars is judged at once, since the tab could close before the search ends.
+fn score_now() -> Best? {
+  if @game.as_served().stars() == 3 { _ = need_master() }
+  score_of(@pick, @game, @marks)
 }
 
 fn record(played: Pick, score: Best?) {

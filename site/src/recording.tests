@@ -1,0 +1,101 @@
+// The rosettes that serving and leaving record, and how the menu shows them.
+import test_tabs { BrowserTab, css, open_blank_tab, wait }
+import ./playing {
+  choices, choose, cook, first_master, first_recipe, flip, open_muted, rosette_marks, standing,
+  tops,
+}
+
+with test_tabs
+
+fn open_with_results(bests: [Str]) -> BrowserTab {
+  tab = open_blank_tab()
+  tab.store(:local, "muted", "true")
+  tab.store(:local, "records", "\{\"bests\":[{bests.join(",")}]}")
+  tab.visit("/")
+  tab
+}
+
+test "leaving wins bronze with the words that still show, and a worse game doesn't lower it" {
+  tab = open_muted()
+  cook(tab, first_recipe)
+  flip(tab, 3, 5)
+  expect tops(tab) == "MARTOB"
+  choose(tab, "Batch 2")
+  kept = (Text("GLAZED ★ ★ ★ Best $5.25 Bronze"), Text("0 gold, 0 silver, 1 bronze"))
+  expect standing(tab) == kept
+  tab.reload()
+  expect standing(tab) == kept
+  choose(tab, "Batch 1")
+  cook(tab, first_recipe)
+  tab.click("Serve")
+  tab.click("Close")
+  expect standing(tab) == kept
+}
+
+test "one game's stars and another's takings don't make a rosette" {
+  tab = open_muted()
+  cook(tab, [(1, 4)])
+  flip(tab, 4, 5)
+  cook(tab, [(1, 6), (2, 3), (5, 5), (1, 6)])
+  tab.click("Serve")
+  tab.click("Try again")
+  expect standing(tab) == ("GLAZED ★ ★ ☆ Best $6.35", "0 gold, 0 silver, 0 bronze")
+  cook(tab, first_recipe)
+  tab.click("Serve")
+  tab.click("Close")
+  expect standing(tab) == ("GLAZED ★ ★ ★ Best $6.35", "0 gold, 0 silver, 0 bronze")
+}
+
+test "a result from before there were rosettes has none, until a game wins its own" {
+  tab = open_with_results([`[{"numbered":1},{"stars":3,"cents":990}]`])
+  wait(2s)
+  expect standing(tab) == ("GLAZED ★ ★ ★ Best $9.90", "0 gold, 0 silver, 0 bronze")
+  cook(tab, first_recipe)
+  tab.click("Start over")
+  expect standing(tab) == ("GLAZED ★ ★ ★ Best $9.90", "0 gold, 0 silver, 0 bronze")
+  cook(tab, first_recipe + [(3, 5)])
+  tab.click("Start over")
+  expect standing(tab) == ("GLAZED ★ ★ ★ Best $9.90 Bronze", "0 gold, 0 silver, 1 bronze")
+}
+
+test "a game wins the same whether it's served or left, even before the master is found" {
+  set_time_limit(120s)
+  tab = open_muted()
+  cook(tab, first_master[..9])
+  flip(tab, 3, 6)
+  tab.reload()
+  if each(true, false) { wait(2s) } else { expect rosette_marks(tab)[2] == "Gold …" }
+  match each("Serve", "Start over", "Batch 2") {
+    "Batch 2" => choose(tab, "Batch 2")
+    button => tab.click(button)
+  }
+
+  tab.reload()
+  expect standing(tab) == ("GLAZED ★ ★ ★ Best $9.40 Gold", "1 gold, 0 silver, 0 bronze")
+}
+
+test "a better rosette that this tab hasn't heard of isn't lowered" {
+  tab = open_muted()
+  cook(tab, first_recipe + [(3, 5)])
+  theirs = `{"bests":[[{"numbered":1},{"stars":3,"cents":800,"rosette":"silver"}]]}`
+  tab.store(:local, "records", theirs, is_heard: false)
+  tab.click("Start over")
+  expect standing(tab) == ("GLAZED ★ ★ ★ Best $8.00 Silver", "0 gold, 1 silver, 0 bronze")
+}
+
+test "the menu names each rosette, to a screen reader too, and counts only the numbered batches" {
+  tab = open_with_results([
+    `[{"numbered":1},{"stars":3,"cents":940,"rosette":"gold"}]`,
+    `[{"numbered":2},{"stars":3,"cents":700,"rosette":"silver"}]`,
+    `[{"numbered":3},{"stars":3,"cents":800,"rosette":"silver"}]`,
+    `[{"numbered":18},{"stars":3,"cents":440,"rosette":"bronze"}]`,
+    `[{"daily":"2027-03-01"},{"stars":3,"cents":999,"rosette":"gold"}]`,
+  ])
+
+  expect standing(tab).1 == "1 gold, 2 silver, 1 bronze"
+  tab.click("Menu")
+  expect choices(tab)[1] == "SUGARY ★ ★ ★ Best $7.00 Silver"
+  expect tab.texts(css(".specials .choice"))[0] == "Today's special ★ ★ ★ Best $9.99 Gold"
+  expect tab.attribute("Batch 18", "aria-description")
+    == "DEVOUR, 3 of 3 stars, best $4.40, bronze rosette"
+}
