@@ -34,6 +34,9 @@ pub live marks = @master.map(it => Marks { chef: @chef_cents, master: it.cents }
 task find_master {
   restart on @batch
 
+  // The batch is drawn first, and one that's only passed through costs no search.
+  await sleep(100ms)
+  if @master is not none { return }
   dealt = copy @batch
   @latest_master = await worker.run(() => Master(dealt)) else Master(dealt)
 }
