@@ -62,6 +62,9 @@ pub fn till(tab: BrowserTab) -> List<Text> { tab.texts(css(".till .takings div")
 
 pub fn rosette_marks(tab: BrowserTab) -> List<Text> { tab.texts(css(".till .rosettes div")) }
 
+// What the receipt says about rosettes.
+pub fn award(tab: BrowserTab) -> List<Text> { tab.texts(css(".award p")) }
+
 pub fn goals(tab: BrowserTab) -> List<Text> { tab.texts(css(".till .goals li")) }
 
 pub fn choose(tab: BrowserTab, choice: Str) {

@@ -24,6 +24,10 @@
 .sums dd { margin: 0; font-family: var(--font-till); font-size: clamp(1.1rem, 4vw, 1.5rem); font-weight: 700; }
 .sums div:nth-child(3) dd { color: var(--berry); }
 .cheer { margin: 10px 0 0; color: #1c7a46; font-weight: 700; text-align: center; }
+.award { display: grid; gap: 2px; text-align: center; }
+.award p { margin: 0; }
+.award p:first-child { margin-top: 10px; }
+.award .won { font-family: var(--font-heading); font-size: 1.5rem; font-weight: 700; }
 
 footer { display: flex; flex-wrap: wrap; justify-content: center; gap: 8px; margin-top: 18px; }
 

@@ -1,5 +1,6 @@
 // What's shown when a batch is served.
 import ./art
+import ./badge { Badge }
 import ./game { Game }
 import ./menu { Pick, batch_count }
 import ./overlay { Card }
@@ -28,6 +29,7 @@ pub view Receipt() {
     if game.stars() > 0 and game.takings() > shop.chef_cents {
       <p class="cheer">"You beat the chef by {money(game.takings() - shop.chef_cents)}!"</p>
     }
+    <Award game={game}/>
     <footer>
       <button on.click={overlay.close()}>"Back to the fryer"</button>
       if game.stars() == 0 {
@@ -38,6 +40,23 @@ pub view Receipt() {
       }
     </footer>
   </Card>
+}
+
+view Award(game: Game) {
+  <div class="award">
+    if game.stars() < 3 {
+      if game.stars() > 0 { <p>"No rosette. That takes three stars."</p> }
+    } else if shop.marks is some(marks) {
+      if marks.won_by(game) is some(rosette) {
+        <p class="won"><Badge rosette={rosette}>"{rosette.title} rosette"</Badge></p>
+      } else {
+        <p>"No rosette."</p>
+      }
+      if marks.gap_from(game.takings()) is some(gap) {
+        <p>"{gap.rosette.title} needs {money(gap.cents)} more."</p>
+      }
+    }
+  </div>
 }
 
 fn open(pick: Pick) {
@@ -57,7 +76,7 @@ fn headline(game: Game) -> Text {
     0 => "Still waiting"
     1 => "Order filled"
     2 => "Nicely fried"
-    else => "A perfect batch"
+    else => "Three stars"
   }
 }
 

@@ -1,5 +1,10 @@
+import json
 import test_tabs { BrowserTab, css, open_tab }
-import ./playing { cook_first_batch, flip, tops }
+import ./master { Master }
+import ./menu { Pick }
+import ./playing {
+  award, cook, cook_first_batch, first_master, first_recipe, flip, open_muted, tops,
+}
 
 with test_tabs
 
@@ -14,7 +19,7 @@ test "the recipe earns three stars, and leads on to the next batch" {
   tab = open_tab("/")
   cook_first_batch(tab)
   tab.click("Serve")
-  expect heading(tab) == ["A perfect batch", "Every order sold, and golden on both sides."]
+  expect heading(tab) == ["Three stars", "Every order sold, and golden on both sides."]
   expect stars_of(tab) == "3 of 3 stars" and tab.count(css(".iced")) == 6
   expect tab.texts(css(".box small"))
     == ["perfect 30¢", "perfect 30¢", "patchy 10¢", "perfect 30¢", "perfect 30¢", "perfect 30¢"]
@@ -79,4 +84,44 @@ test "frying first and selling golden words beats the chef" {
   tab.click("Serve")
   expect sums(tab) == ["7 words $4.35", "Tips $1.00", "Your total $5.35", "The chef's $4.75"]
   expect tab.texts(css(".cheer")) == ["You beat the chef by 60¢!"]
+}
+
+test "the chef's flips win no rosette, by 5¢" {
+  tab = open_muted()
+  cook(tab, first_recipe)
+  tab.click("Serve")
+  expect heading(tab)[0] == "Three stars" and sums(tab)[2] == "Your total $4.75"
+  expect award(tab) == ["No rosette.", "Bronze needs 5¢ more."]
+}
+
+test "the receipt names the rosette, and how much more the next needs" {
+  set_time_limit(120s)
+  (flips, total, said) = each<(List<(Int, Int)>, Text, List<Text>)>(
+    (first_recipe + [(3, 5)], "$5.25", ["Bronze rosette", "Silver needs $1.85 more."]),
+    (first_master[..9], "$8.15", ["Silver rosette", "Gold needs $1.25 more."]),
+    (first_master, "$9.40", ["Gold rosette"]),
+  )
+
+  tab = open_muted()
+  cook(tab, flips)
+  tab.click("Serve")
+  expect (sums(tab)[2], award(tab)) == ("Your total {total}", said)
+}
+
+test "two stars win no rosette, however much they take" {
+  tab = open_muted()
+  cook(tab, [(1, 4)])
+  flip(tab, 4, 5)
+  cook(tab, [(1, 6), (2, 3), (5, 5), (1, 6)])
+  tab.click("Serve")
+  expect stars_of(tab) == "2 of 3 stars" and sums(tab)[2] == "Your total $6.35"
+  expect award(tab) == ["No rosette. That takes three stars."]
+}
+
+test "a surprise shows its rosette, and records nothing" {
+  pick = Pick.surprise(8)
+  tab = open_muted(pick: json.encode(pick))
+  cook(tab, Master(pick.batch()).recipe.map(run => (run.first + 1, run.last + 1)))
+  tab.click("Serve")
+  expect award(tab) == ["Gold rosette"] and tab.stored(:local, "records") is none
 }

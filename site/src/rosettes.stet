@@ -46,6 +46,30 @@ fn Marks.met_by(self, cents: Int) -> Rosette? {
   if cents > @chef { :bronze } else { none }
 }
 
+// The next rosette up, and how much more it needs.
+pub data Gap { rosette: Rosette, cents: Int }
+
+// Marks can be level, so the next rosette is whichever the nearest mark above would win.
+pub fn Marks.gap_from(self, cents: Int) -> Gap? {
+  claim (result is none) == (cents >= @master)
+  claim if result is some(gap) {
+    gap.cents > 0
+      and @met_by(cents + gap.cents) == gap.rosette
+      and rank(gap.rosette) > rank(@met_by(cents))
+  }
+
+  // No smaller sum of whole coins would do.
+  claim if result is some(gap) and @chef % 5 == 0 {
+    every more in 0..gap.cents {
+      if (cents + more) % 5 == 0 { @met_by(cents + more) == @met_by(cents) }
+    }
+  }
+
+  won = rank(@met_by(cents))
+  nearest = try Rosette.all.filter(it => rank(it) > won).map(it => @needed_for(it)).min()
+  Gap { rosette: @met_by(nearest) else panic("a mark wins a rosette"), cents: nearest - cents }
+}
+
 // Words that are still showing count as sold.
 pub fn Marks.won_by(self, game: Game) -> Rosette? {
   spec has_stars = game.as_served().stars() == 3

@@ -33,3 +33,11 @@ test "no takings win a rosette without three stars" {
   game = following(Pick.numbered(1).batch(), [run(1, 4), run(4, 5)])
   expect game.stars() == 2 and Marks { chef: 5, master: 10 }.won_by(game) is none
 }
+
+test "the next rosette is the one at the nearest mark above" {
+  expect first_marks.gap_from(300) == Gap { rosette: :bronze, cents: 180 }
+  expect first_marks.gap_from(480) == Gap { rosette: :silver, cents: 230 }
+  expect first_marks.gap_from(935) == Gap { rosette: :gold, cents: 5 }
+  expect first_marks.gap_from(940) is none
+  expect Marks { chef: 475, master: 475 }.gap_from(400) == Gap { rosette: :gold, cents: 75 }
+}
