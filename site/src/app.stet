@@ -1,4 +1,5 @@
 import icons { Icon }
+import widgets/dialog
 import ./board { Board }
 import ./counter { Counter }
 import ./fryer { Fryer }
@@ -12,6 +13,9 @@ import ./shop
 import ./sound
 import ./till { Till }
 import ./word_book { WordBook }
+
+// No button, key or task gives up a gold without the player's yes.
+claim before shop.give_up_gold() { dialog.confirm returned true }
 
 view Page() {
   <div class="shop light" on.keydown={keys.hear(event)}>
@@ -34,6 +38,7 @@ view Page() {
       some(:help) => <Help/>
       none => {}
     }
+    <dialog.ConfirmDialog/>
   </div>
 }
 

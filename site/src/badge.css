@@ -3,3 +3,5 @@
 .bronze { --metal: #cd7f45; }
 .silver { --metal: #d5dae1; }
 .gold { --metal: var(--gold); }
+
+.given-up { margin: 4px 0 0; color: #7a4b2c; font-size: 0.82rem; font-style: italic; text-align: center; }

@@ -5,3 +5,7 @@ import ./rosettes { Rosette }
 pub view Badge(rosette: Rosette, children: view()) {
   <span class="rosette {rosette.name}"><Icon name={icons.award}/>children()</span>
 }
+
+pub view GivenUp() {
+  <p class="given-up">"Gold was given up to watch the master."</p>
+}

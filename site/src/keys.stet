@@ -25,7 +25,8 @@ var listener = Listener()
 
 // A number that's held down would otherwise flip its doughnut until something burnt.
 pub fn hear(event: KeyEvent) {
-  if event.repeat or lesson.is_on or overlay.shown is not none { return }
+  is_covered = overlay.shown is not none or lesson.watch_master.running
+  if event.repeat or lesson.is_on or is_covered { return }
   pressed = @listener.press(event, ends + others) else return
   match pressed {
     :choose(place) => paddle.choose(place)

@@ -88,7 +88,7 @@ test "leaving a surprise records nothing" {
 test "leaving an earlier day's special records it under that date" {
   tab = win_and_leave(:daily(time.Date.parse("2027-01-20") else panic("that's a date")))
   expect tab.stored(:local, "records")
-    == `{"bests":[[{"daily":"2027-01-20"},{"stars":3,"cents":545}]]}`
+    == `{"bests":[[{"daily":"2027-01-20"},{"stars":3,"cents":545}]],"given_up":[]}`
 }
 
 test "while the chef's recipe is on show, it's the player's own game that's recorded" {

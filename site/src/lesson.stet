@@ -1,57 +1,108 @@
-// The chef's recipe, shown a flip at a time. The player's own batch waits as it was.
+// The chef's recipe or the master's, shown a flip at a time. The player's own batch waits as it
+// was.
 import icons { Icon }
+import widgets/dialog
 import ./coach { run_name }
-import ./game { cooked_by_chef }
+import ./game { following }
 import ./paddle
 import ./prices { money }
+import ./row { Run }
 import ./shop
 import ./tumble
 
-// How many of the recipe's flips have been made.
-var step: Size? = none
+type Cook = chef | master
 
-pub live is_on = @step is not none
+// Whose recipe is on show, and how many of its flips have been made.
+data Showing { cook: Cook, recipe: List<Run>, flips: Size = 0 }
+
+var showing: Showing? = none
+
+pub live is_on = @showing is not none
+
+pub live title = @showing.map(it => "The {it.cook.name}'s recipe")
 
 // What the fryer, the tickets and the till show.
-pub live game = if @step is some(flips) { cooked_by_chef(shop.batch, flips) } else { shop.game }
+pub live game = if @showing is some(it) {
+  following(shop.batch, it.recipe[..it.flips])
+} else {
+  shop.game
+}
 
-pub live next_run = if @step is some(flips) { shop.batch.recipe.get(flips) } else { none }
+pub live next_run = if @showing is some(it) { it.recipe.get(it.flips) } else { none }
 
-pub fn begin() {
+pub fn watch_chef() { begin(:chef, shop.batch.recipe) }
+
+pub action watch_master() {
+  skip if running
+
+  if not shop.is_up_to_date() { return }
+  if not shop.has_won_gold() {
+    if not await ask_to_give_up_gold() or not shop.is_up_to_date() { return }
+    shop.give_up_gold()
+  }
+
+  shop.record_game()
+  begin(:master, shop.need_master().recipe)
+}
+
+fn ask_to_give_up_gold() -> Bool {
+  detail = if shop.is_gold_given_up {
+    "You've already given up this batch's gold, so its games win silver at most."
+  } else {
+    "Watching gives up this batch's gold for good. Its games will then win silver at most."
+  }
+
+  await dialog.confirm(
+    "Watch the master?",
+    detail: detail,
+    accept: "Watch, and give up gold",
+    decline: "Keep trying",
+    is_destructive: true,
+  )
+}
+
+// The answer would be about a game that another tab has replaced.
+task drop_question_when_game_changes {
+  restart on shop.pick, shop.game
+
+  watch_master.stop()
+}
+
+fn begin(cook: Cook, recipe: [Run]) {
   paddle.put_down()
   tumble.stop()
-  @step = 0
+  @showing = Showing { cook, recipe }
 }
 
 pub fn end() {
   tumble.stop()
-  @step = none
+  @showing = none
 }
 
 fn forward() {
   tumble.play(@next_run else return)
-  @step = @game.flips.size + 1
+  if edit @showing is some(it) { it.flips += 1 }
 }
 
 fn back() {
   tumble.play(@game.flips.last() else return, is_backward: true)
-  @step = @game.flips.size - 1
+  if edit @showing is some(it) { it.flips -= 1 }
 }
 
 task end_with_the_batch {
   restart on shop.pick
 
-  @step = none
+  @showing = none
 }
 
-live commentary = if @next_run is some(run) {
-  "Move {@game.flips.size + 1} of {shop.batch.recipe.size}: the chef flips {run_name(run)}."
+live commentary = if @showing is some(it) and @next_run is some(run) {
+  "Move {it.flips + 1} of {it.recipe.size}: the {it.cook.name} flips {run_name(run)}."
 } else {
   "That's three stars and {money(@game.takings())}, with nothing burnt."
 }
 
 pub view Lesson() {
-  <section class="counter" aria-label="The chef's recipe">
+  <section class="counter" aria-label={@title}>
     <p role="status">{@commentary}</p>
     <div class="controls">
       <button disabled={@game.flips.is_empty()} on.click={back()}>

@@ -99,7 +99,7 @@ fn expect_same(tab: BrowserTab, model: Model, best: Score) {
       + ["Tips for even frying {money(model.tips())}", "Total {money(model.takings())}"]
 
   entry = "[{model.deal.pick},\{\"stars\":{best.stars},\"cents\":{best.cents}}]"
-  saved = if best.stars > 0 { some("\{\"bests\":[{entry}]}") } else { none }
+  saved = if best.stars > 0 { some("\{\"bests\":[{entry}],\"given_up\":[]}") } else { none }
   expect tab.stored(:local, "records") == saved
 }
 

@@ -1,6 +1,6 @@
 // What's shown when a batch is served.
 import ./art
-import ./badge { Badge }
+import ./badge { Badge, GivenUp }
 import ./game { Game }
 import ./menu { Pick, batch_count }
 import ./overlay { Card }
@@ -56,6 +56,7 @@ view Award(game: Game) {
         <p>"{gap.rosette.title} needs {money(gap.cents)} more."</p>
       }
     }
+    if shop.is_gold_given_up { <GivenUp/> }
   </div>
 }
 

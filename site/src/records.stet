@@ -3,7 +3,7 @@ import json { Json }
 import ./game { Game }
 import ./menu { Pick, batch_count }
 import ./prices
-import ./rosettes { Marks, Rosette, rank }
+import ./rosettes { Marks, Rosette, rank, without_gold }
 
 pub type Stars = Int where 0 <= it <= 3
 
@@ -55,7 +55,8 @@ pub proof fn leaving_records_what_serving_would(pick: Pick, game: Game, marks: M
   prove identical(served.as_served(), served)
 }
 
-pub data Records { bests: Map<Pick, Best> = Map() }
+// `given_up` has the batches whose gold was given up to watch the master, surprises among them.
+pub data Records { bests: Map<Pick, Best> = Map(), given_up: Set<Pick> = Set() }
 pub Records is Json
 
 pub fn Records.best(self, pick: Pick) -> Best { @bests.get(pick) else Best {} }
@@ -64,7 +65,11 @@ pub fn Records.best(self, pick: Pick) -> Best { @bests.get(pick) else Best {} }
 pub fn Records.add(edit self, pick: Pick, score: Best) {
   claim @best(pick).stars == max(score.stars, old @best(pick).stars)
   claim @best(pick).cents == max(score.cents, old @best(pick).cents)
-  claim rank(@best(pick).rosette) == max(rank(score.rosette), rank(old @best(pick).rosette))
+
+  // A batch whose gold was given up records silver at most, whatever the caller knew.
+  spec earned = min(rank(score.rosette), rank(if old @given_up.has(pick) { :silver } else { :gold }))
+  claim rank(@best(pick).rosette) == max(earned, rank(old @best(pick).rosette))
+  claim identical(@given_up, old @given_up)
 
   claim every other: Pick { other == pick or @best(other) == (old self).best(other) }
 
@@ -76,15 +81,21 @@ pub fn Records.add(edit self, pick: Pick, score: Best) {
   }
 
   before = @best(pick)
+  rosette = if @given_up.has(pick) { without_gold(score.rosette) } else { score.rosette }
   @bests[pick] = Best {
     stars: max(before.stars, score.stars),
     cents: max(before.cents, score.cents),
-    rosette: if rank(score.rosette) > rank(before.rosette) {
-      score.rosette
-    } else {
-      before.rosette
-    },
+    rosette: if rank(rosette) > rank(before.rosette) { rosette } else { before.rosette },
   }
+}
+
+// A gold that's already on record is kept.
+pub fn Records.give_up_gold(edit self, pick: Pick) {
+  claim identical(@bests, old @bests)
+  claim @given_up.has(pick) == (old @given_up.has(pick) or @best(pick).rosette != :gold)
+  claim every other: Pick { other == pick or @given_up.has(other) == (old @given_up).has(other) }
+
+  if @best(pick).rosette != :gold { _ = @given_up.add(pick) }
 }
 
 pub fn Records.numbered_stars(self) -> Int {

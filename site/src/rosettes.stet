@@ -18,11 +18,18 @@ pub table rank(rosette: Rosette?) -> Int {
   some(:gold)   => 3
 }
 
+// Once a batch's gold has been given up, a game that would have won it wins silver.
+pub fn without_gold(rosette: Rosette?) -> Rosette? {
+  claim rank(result) == min(rank(rosette), rank(:silver))
+
+  if rosette == :gold { :silver } else { rosette }
+}
+
 // Every price and tip is a whole number of these.
 const coin = 5
 
 // The takings that a batch's rosettes are measured against.
-pub data Marks { chef: Int, master: Int } where chef <= master
+pub data Marks { chef: Int, master: Int, is_gold_given_up: Bool = false } where chef <= master
 
 pub fn bronze_mark(chef: Int) -> Int { chef + coin }
 
@@ -39,9 +46,12 @@ pub fn Marks.needed_for(self, rosette: Rosette) -> Int {
   }
 }
 
-// The highest rosette that these takings meet.
+// The highest rosette that these takings meet, of those that can still be won.
 fn Marks.met_by(self, cents: Int) -> Rosette? {
-  if cents >= @needed_for(:gold) { return :gold }
+  if cents >= @needed_for(:gold) {
+    return if @is_gold_given_up { :silver } else { :gold }
+  }
+
   if cents >= @needed_for(:silver) { return :silver }
   if cents > @chef { :bronze } else { none }
 }
@@ -51,7 +61,7 @@ pub data Gap { rosette: Rosette, cents: Int }
 
 // Marks can be level, so the next rosette is whichever the nearest mark above would win.
 pub fn Marks.gap_from(self, cents: Int) -> Gap? {
-  claim (result is none) == (cents >= @master)
+  claim (result is none) == (cents >= @master or (@is_gold_given_up and @met_by(cents) == :silver))
   claim if result is some(gap) {
     gap.cents > 0
       and @met_by(cents + gap.cents) == gap.rosette
@@ -66,6 +76,7 @@ pub fn Marks.gap_from(self, cents: Int) -> Gap? {
   }
 
   won = rank(@met_by(cents))
+  if won == rank(@met_by(@master)) { return none }
   nearest = try Rosette.all.filter(it => rank(it) > won).map(it => @needed_for(it)).min()
   Gap { rosette: @met_by(nearest) else panic("a mark wins a rosette"), cents: nearest - cents }
 }
@@ -75,8 +86,9 @@ pub fn Marks.won_by(self, game: Game) -> Rosette? {
   spec has_stars = game.as_served().stars() == 3
   spec cents = game.as_served().takings()
   spec is_silver = cents >= @needed_for(:silver)
-  claim (result == :gold) == (has_stars and cents >= @master)
-  claim (result == :silver) == (has_stars and is_silver and cents < @master)
+  spec is_gold = cents >= @master and not @is_gold_given_up
+  claim (result == :gold) == (has_stars and is_gold)
+  claim (result == :silver) == (has_stars and (is_silver or cents >= @master) and not is_gold)
   claim (result == :bronze) == (has_stars and cents > @chef and not is_silver and cents < @master)
 
   served = game.as_served()

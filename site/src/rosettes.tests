@@ -41,3 +41,9 @@ test "the next rosette is the one at the nearest mark above" {
   expect first_marks.gap_from(940) is none
   expect Marks { chef: 475, master: 475 }.gap_from(400) == Gap { rosette: :gold, cents: 75 }
 }
+
+test "once gold is given up, silver is the best and the last" {
+  marks = Marks { ..first_marks, is_gold_given_up: true }
+  expect [480, 710, 940].map(cents => marks.met_by(cents)) == [:bronze, :silver, :silver]
+  expect marks.gap_from(480) == Gap { rosette: :silver, cents: 230 } and marks.gap_from(710) is none
+}

@@ -24,11 +24,15 @@ pub live game = @saved.value.play(@batch)
 
 pub live chef_cents = chef_takings(@batch)
 
+pub live is_gold_given_up = @bests.given_up.has(@pick)
+
 var latest_master: Master? = none
 
 // These are none for a moment after a batch opens.
 live master = if @latest_master is some(it) and it.batch == @batch { some(it) } else { none }
-pub live marks = @master.map(it => Marks { chef: @chef_cents, master: it.cents })
+pub live marks = @master.map(it => {
+  Marks { chef: @chef_cents, master: it.cents, is_gold_given_up: @is_gold_given_up }
+})
 
 // The search is made on another thread, if there's one to be had, so that play goes on meanwhile.
 task find_master {
@@ -42,7 +46,7 @@ task find_master {
 }
 
 // Finds the master here and now, for what can't wait for the search.
-fn need_master() -> Master {
+pub fn need_master() -> Master {
   found = @master else Master(@batch)
   @latest_master = found
   found
@@ -63,6 +67,13 @@ fn save(next: Session) -> Bool {
     it = copy next
     true
   })
+}
+
+// If this tab was behind, it catches up and returns false.
+pub fn is_up_to_date() -> Bool {
+  shown = copy @saved.value
+  @saved.read_again()
+  @saved.value == shown
 }
 
 fn add_steps(take steps: List<Step>) -> Bool {
@@ -115,13 +126,28 @@ pub fn serve() {
   if not sell_each(copy @offers) { return }
   overlay.show(:receipt)
   sound.stars(@game.stars())
-  record(@pick, score_now())
+  record_game()
 }
 
-// A game with three stars is judged at once, since the tab could close before the search ends.
-fn score_now() -> Best? {
+pub fn record_game() { record(@pick, score_now()) }
+
+fn score_now() -> Best? { score_of(@pick, @game, marks_now()) }
+
+// A game with three stars is judged at once, since the tab could close before the search ends. And
+// another tab may have won or given up the gold without this one hearing.
+fn marks_now() -> Marks? {
   if @game.as_served().stars() == 3 { _ = need_master() }
-  score_of(@pick, @game, @marks)
+  @saved_records.read_again()
+  @marks
+}
+
+pub fn has_won_gold() -> Bool {
+  marks_now()?.won_by(@game) == :gold or @bests.best(@pick).rosette == :gold
+}
+
+pub fn give_up_gold() {
+  watched = @pick
+  @saved_records.change(it => it.give_up_gold(watched))
 }
 
 fn record(played: Pick, score: Best?) {

@@ -33,3 +33,4 @@ dt, dd { margin: 0; color: inherit; font: inherit; }
 @keyframes print { from { opacity: 0; translate: 0 -8px; } }
 
 button { display: flex; margin: 10px auto 0; color: var(--berry); }
+button + button { margin-top: 0; }

@@ -1,6 +1,6 @@
 // The paper roll beside the fryer, with the goals and the takings so far.
 import icons { Icon }
-import ./badge { Badge }
+import ./badge { Badge, GivenUp }
 import ./game { Game, Goal }
 import ./lesson
 import ./prices { money }
@@ -12,9 +12,7 @@ pub view Till() {
   best = shop.bests.best(shop.pick)
 
   <aside class="till" aria-label="Till">
-    <h2>
-      if lesson.is_on { "The chef's recipe" } else { {shop.pick.title()} }
-    </h2>
+    <h2>{lesson.title else shop.pick.title()}</h2>
     <p class="flips">{flips_made(lesson.game)}</p>
     <Goals game={lesson.game}/>
     <Takings game={lesson.game}/>
@@ -23,9 +21,14 @@ pub view Till() {
       if best.stars > 0 { <Line label="Your best" cents={best.cents}/> }
     </dl>
     <Rosettes/>
-    <button class="ghost" disabled={lesson.is_on} on.click={lesson.begin()}>
+    if shop.is_gold_given_up { <GivenUp/> }
+    <button class="ghost" disabled={lesson.is_on} on.click={lesson.watch_chef()}>
       <Icon name={icons.chef_hat}/>
       "Watch the chef"
+    </button>
+    <button class="ghost" disabled={lesson.is_on} on.click={lesson.watch_master()}>
+      <Icon name={icons.crown}/>
+      "Watch the master"
     </button>
   </aside>
 }

@@ -1,0 +1,207 @@
+// Watch the master, and the gold that it costs.
+import json
+import test_tabs { BrowserTab, css, wait }
+import ./master { Master }
+import ./menu { Pick }
+import ./playing {
+  award, choose, cook, first_master, flip, goals, open_muted, standing, status, till, tops,
+}
+
+with test_tabs
+
+const agree = "Watch, and give up gold"
+const decline = "Keep trying"
+const given_up = "Gold was given up to watch the master."
+const no_rosettes = "0 gold, 0 silver, 0 bronze"
+
+fn is_asking(tab: BrowserTab) -> Bool { tab.count(css("dialog.confirm")) == 1 }
+
+fn is_watching(tab: BrowserTab) -> Bool { tab.texts(css(".till h2")) == ["The master's recipe"] }
+
+fn has_given_up(tab: BrowserTab) -> Bool { tab.texts(css(".till .given-up")) == [given_up] }
+
+fn watch_and_return(tab: BrowserTab) {
+  tab.click("Watch the master")
+  tab.click(agree)
+  expect is_watching(tab)
+  tab.click("Return to my batch")
+}
+
+fn serve(tab: BrowserTab) -> List<Text> {
+  tab.click("Serve")
+  said = award(tab)
+  tab.click("Close")
+  said
+}
+
+test "declining changes nothing, and keys don't reach the batch from the question" {
+  tab = open_muted()
+  flip(tab, 1, 4)
+  session = tab.stored(:local, "session")
+  tab.click("Watch the master")
+  for key in ["s", "u", "1", "1"] { tab.press(key) }
+  expect is_asking(tab)
+  if each(true, false) { tab.click(decline) } else { tab.press("escape") }
+  expect not is_asking(tab) and not is_watching(tab) and not has_given_up(tab)
+  expect tab.stored(:local, "session") == session and tab.stored(:local, "records") is none
+}
+
+test "agreeing shows the recipe, records the player's game, and keeps it open" {
+  tab = open_muted()
+  flip(tab, 1, 4)
+  tab.click("Watch the master")
+  tab.click(decline)
+  expect standing(tab).0 == "GLAZED ☆ ☆ ☆ Batch 1"
+  tab.click("Watch the master")
+  tab.click(agree)
+  for i, (first, last) in first_master {
+    named = if first == last { "{first}" } else { "{first} to {last}" }
+    expect status(tab) == "Move {i + 1} of 10: the master flips {named}."
+    tab.click("Next flip")
+  }
+
+  expect status(tab) == "That's three stars and $9.40, with nothing burnt."
+  expect till(tab).last() == "Total $9.40" and goals(tab).all(goal => goal.starts_with("★"))
+  tab.click("Return to my batch")
+  expect tops(tab) == "GLAZED" and tab.is_visible("1 flip, of 10 at most")
+  expect till(tab).last() == "Total 0¢"
+  expect standing(tab) == ("GLAZED ★ ☆ ☆ Best $2.15", no_rosettes)
+}
+
+test "that batch then wins silver at most, after Undo, a reload and Start over too" {
+  set_time_limit(120s)
+  tab = open_muted()
+  cook(tab, [(1, 4), (4, 5)])
+  watch_and_return(tab)
+  tab.click("Undo")
+  tab.reload()
+  tab.click("Start over")
+  expect has_given_up(tab)
+  cook(tab, first_master)
+  expect serve(tab) == ["Silver rosette", given_up]
+  expect standing(tab) == ("GLAZED ★ ★ ★ Best $9.40 Silver", "0 gold, 1 silver, 0 bronze")
+
+  // Gold's takings haven't won gold, so it asks again.
+  watch_and_return(tab)
+  choose(tab, "Batch 2")
+  expect not has_given_up(tab)
+  cook(tab, flips_of(:numbered(2)))
+  expect serve(tab) == ["Gold rosette"]
+}
+
+fn flips_of(pick: Pick) -> List<(Int, Int)> {
+  Master(pick.batch()).recipe.map(run => (run.first + 1, run.last + 1))
+}
+
+test "it asks nothing once this game has won gold, or a recorded one has" {
+  set_time_limit(120s)
+  tab = open_muted()
+  cook(tab, first_master[..9])
+  flip(tab, 3, 6)
+  tab.click("Watch the master")
+  expect is_watching(tab) and not has_given_up(tab)
+  expect standing(tab) == ("GLAZED ★ ★ ★ Best $9.40 Gold", "1 gold, 0 silver, 0 bronze")
+  tab.click("Return to my batch")
+  expect serve(tab) == ["Gold rosette"]
+  tab.click("Start over")
+  tab.click("Watch the master")
+  expect is_watching(tab) and not has_given_up(tab)
+}
+
+test "a surprise's gold is given up too, and still no result is recorded" {
+  set_time_limit(120s)
+  tab = open_muted(pick: json.encode(Pick.surprise(8)))
+  watch_and_return(tab)
+  tab.reload()
+  cook(tab, flips_of(:surprise(8)))
+  expect has_given_up(tab) and serve(tab) == ["Silver rosette", given_up]
+  expect tab.stored(:local, "records") == `{"bests":[],"given_up":[{"surprise":8}]}`
+  choose(tab, "Surprise me")
+  expect not has_given_up(tab)
+}
+
+test "the chef and the hints cost nothing" {
+  tab = open_muted()
+  tab.click("Hint")
+  tab.click("Watch the chef")
+  tab.click("Return to my batch")
+  cook(tab, first_master)
+  expect serve(tab) == ["Gold rosette"]
+}
+
+test "it holds in another tab" {
+  set_time_limit(120s)
+  (first, second) = (open_muted(), open_muted())
+  watch_and_return(first)
+  wait(1s)
+  expect has_given_up(second) and not is_watching(second)
+  cook(second, first_master)
+  expect serve(second) == ["Silver rosette", given_up]
+}
+
+test "and in one that never heard of it" {
+  set_time_limit(120s)
+  pick = each(Pick.numbered(1), Pick.surprise(8))
+  tab = open_muted(pick: json.encode(pick))
+  cook(tab, flips_of(pick))
+  tab.store(:local, "records", "\{\"given_up\":[{json.encode(pick)}]}", is_heard: false)
+  expect serve(tab) == ["Silver rosette", given_up]
+  expect standing(tab).1.starts_with("0 gold")
+}
+
+test "a gold that another tab has won is never given up" {
+  tab = open_muted()
+  is_won_first = each(true, false)
+  if not is_won_first { tab.click("Watch the master") }
+  theirs = `{"bests":[[{"numbered":1},{"stars":3,"cents":940,"rosette":"gold"}]]}`
+  tab.store(:local, "records", theirs, is_heard: false)
+  tab.click(if is_won_first { "Watch the master" } else { agree })
+  expect is_watching(tab) and not has_given_up(tab)
+}
+
+const two_flips = `{"steps":[{"flip":{"first":0,"last":3}},{"flip":{"first":3,"last":4}}]}`
+
+test "a tab that's behind only catches up, whether it missed a flip before it asked or after" {
+  set_time_limit(120s)
+  tab = open_muted()
+  flip(tab, 1, 4)
+  is_missed_first = each(true, false)
+  if not is_missed_first { tab.click("Watch the master") }
+  tab.store(:local, "session", two_flips, is_heard: false)
+  tab.click(if is_missed_first { "Watch the master" } else { agree })
+  expect tops(tab) == "GLAMBD" and tab.is_visible("2 flips, of 10 at most")
+  expect not is_asking(tab) and not is_watching(tab) and tab.stored(:local, "records") is none
+  cook(tab, [(4, 5)])
+  tab.click("Start over")
+  cook(tab, first_master)
+  expect serve(tab) == ["Gold rosette"]
+}
+
+test "the question goes when another tab changes the game" {
+  tab = open_muted()
+  flip(tab, 1, 4)
+  tab.click("Watch the master")
+  expect is_asking(tab)
+  tab.store(:local, "session", each(two_flips, `{"pick":{"numbered":2}}`))
+  expect not is_asking(tab) and not is_watching(tab) and tab.stored(:local, "records") is none
+}
+
+test "another batch's master isn't shown for free by opening it meanwhile" {
+  tab = open_muted()
+  tab.click("Watch the master")
+  tab.click(agree)
+  tab.click("Next flip")
+  choose(tab, "Batch 2")
+  expect tops(tab) == "SESPEY" and not is_watching(tab) and not has_given_up(tab)
+}
+
+test "gold stays given up for this visit when nothing can be saved" {
+  tab = open_muted()
+  tab.set_storage_full(true)
+  flip(tab, 1, 4)
+  watch_and_return(tab)
+  expect tops(tab) == "GLAZED"
+  tab.click("Start over")
+  cook(tab, first_master)
+  expect serve(tab) == ["Silver rosette", given_up]
+}
