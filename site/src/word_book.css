@@ -14,3 +14,6 @@ ul {
 
 li { margin: 0; white-space: nowrap; }
 mark { padding: 0; border-radius: 4px; background: var(--gold); color: inherit; font-weight: 700; }
+
+.reach { margin: 10px 0 14px; padding: 10px 12px; border-radius: 12px; background: #ffe0ea; }
+.reach > :first-child { margin-top: 0; }

@@ -1,5 +1,5 @@
-import test_tabs { css, open_tab }
-import ./playing { flip }
+import test_tabs { BrowserTab, css, open_tab }
+import ./playing { cook, first_recipe, flip, open_muted, tops }
 
 with test_tabs
 
@@ -9,10 +9,45 @@ test "the book lists what the doughnuts can spell, and ticks what's been sold" {
   flip(tab, 1, 4)
   tab.click("Sell LAZE")
   tab.click("Words")
-  listed = tab.texts(css("dialog li"))
+  listed = tab.texts(css(".by-length li"))
   expect tab.texts(css("dialog mark")) == ["LAZE ✓"]
   expect listed[..2] == ["GLAZED", "GRAZED"]
   expect listed.has("BREAD") and listed.has("LAMB") and listed.has("TOM")
   expect not listed.has("LAMBS") and not listed.has("MEAT") and not listed.has("DOG")
-  expect tab.has_text(css("dialog p"), "can spell {listed.size} of the 5,823 built-in words")
+  expect tab.has_text(css(".spellable"), "can spell {listed.size} of the 5,823 built-in words")
+}
+
+// All that Words says before its list of what the batch can spell.
+fn near(tab: BrowserTab) -> Text {
+  tab.click("Words")
+  said = tab.texts(css(".reach h3, .reach li, .reach p")).join(" ")
+  tab.click("Close")
+  said
+}
+
+test "it begins with the words one and two flips away, in the player's own game" {
+  tab = open_muted()
+  cook(tab, [(1, 4), (6, 6), (6, 6), (6, 6)])
+  expect tops(tab) == "GLAZEO"
+  lists = "One flip away GRAZE GLAD GLAM LAMB RAZE LAB LAD LAM Two flips away DAZE ART BAR"
+  expect near(tab) == lists
+  tab.click("Watch the chef")
+  tab.click("Next flip")
+  expect near(tab) == lists
+  tab.click("Return to my batch")
+  cook(tab, [(6, 6)])
+  expect tab.is_visible("5 flips, of 10 at most") and near(tab) == "No word is within two flips."
+}
+
+test "one list may be empty" {
+  tab = open_muted()
+  cook(tab, first_recipe)
+  expect tops(tab) == "MADGLB"
+  expect near(tab) == "One flip away MART ART MAR MAT Two flips away No word is two flips away."
+}
+
+test "no word is within reach of a burnt row" {
+  tab = open_muted()
+  cook(tab, List.filled(6, (6, 6)))
+  expect tab.is_visible("Burnt on flip 6") and near(tab) == "No word is within two flips."
 }
