@@ -47,6 +47,11 @@ body {
 .controls button:not(.primary), dialog footer button:not(.primary) { background: #f5e2c0; color: var(--cocoa); }
 .controls button:not(.primary, :disabled):hover, dialog footer button:not(.primary):hover { background: #ffd98a; }
 
+dialog.confirm { border: 0; border-radius: 22px; background: var(--cream); color: var(--cocoa); }
+dialog.confirm::backdrop { background: #06191bb8; }
+dialog.confirm p { color: inherit; }
+dialog.confirm button:not(.danger) { background: #f5e2c0; color: var(--cocoa); }
+
 @media (max-width: 640px) {
   .counter { padding: 10px 8px; }
   .counter [role="status"] { min-height: 2.6em; font-size: 0.9rem; }

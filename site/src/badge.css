@@ -1,5 +1,5 @@
-.rosette { display: inline-flex; align-items: center; gap: 0.2em; white-space: nowrap; }
-.rosette :global(svg) { flex: none; width: 1.3em; height: 1.3em; fill: var(--metal); stroke: var(--cocoa); stroke-width: 1.5; }
+.rosette { white-space: nowrap; }
+.rosette :global(svg) { display: inline; width: 1.3em; height: 1.3em; margin-right: 0.2em; vertical-align: -0.3em; fill: var(--metal); stroke: var(--cocoa); stroke-width: 1.5; }
 .bronze { --metal: #cd7f45; }
 .silver { --metal: #d5dae1; }
 .gold { --metal: var(--gold); }

@@ -1,6 +1,7 @@
 // The rules, as the player reads them.
 import widgets/shortcuts
 import ./art
+import ./badge { Badge }
 import ./keys
 import ./overlay { Card }
 import ./prices { Demand, Finish, for_length, golden_letter_cents, money }
@@ -40,6 +41,21 @@ pub view Help() {
       "nothing for a star. The side orders earn another, and so does an all-golden batch. "
       "Every batch can win all three, and the chef will show you how. Leaving a batch keeps its "
       "stars, just as if you'd served it."
+    </p>
+    <h3>"Rosettes"</h3>
+    <p>"A game with three stars wins the highest rosette that its takings meet."</p>
+    <ul class="rosettes">
+      <li><Badge rosette={:bronze}><b>"Bronze:"</b></Badge>" more than the chef's."</li>
+      <li>
+        <Badge rosette={:silver}><b>"Silver:"</b></Badge>
+        " at least halfway from the chef's to the master baker's."
+      </li>
+      <li><Badge rosette={:gold}><b>"Gold:"</b></Badge>" at least the master's."</li>
+    </ul>
+    <p>
+      "The till gives the takings for each, and Words lists what's within two flips. Serving or "
+      "leaving keeps a rosette, except on a surprise. Watching the master gives up that batch's "
+      "gold, unless you've won it already. Hints and the chef cost nothing."
     </p>
     <div class="keys">
       <h3>"Keys"</h3>

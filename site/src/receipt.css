@@ -33,5 +33,7 @@ footer { display: flex; flex-wrap: wrap; justify-content: center; gap: 8px; marg
 
 @media (max-width: 520px) {
   .box { grid-template-columns: repeat(3, minmax(0, 1fr)); }
+  .box { margin: 10px 0; }
+  .box svg { max-width: 56px; margin: auto; }
   .box small { display: block; }
 }
