@@ -1,7 +1,9 @@
 // The whole page against a plain model, which is written from README.md and shares only the word
 // list and the way to write money with the game.
 import test_tabs { BrowserTab, css }
-import ./playing { choose, first_recipe, flip, gauges, open_muted, till, tops, undersides }
+import ./playing {
+  choose, first_master, first_recipe, flip, gauges, open_muted, till, tops, undersides,
+}
 import ./prices { money }
 import ./row { Run }
 import ./samples
@@ -18,6 +20,13 @@ table Deal | pick: Str                | tops: Str | undersides: Str | featured: 
   glazed   | `{"numbered":1}`         | "BSRTED"  | "ZALGMO"        | "GLAZED"      | "LAMB"
   yeasty   | `{"daily":"2027-01-20"}` | "YEYSTE"  | "DMKTIA"        | "YEASTY"      | "KITE YAMS"
   treats   | `{"daily":"2027-02-07"}` | "EALTTS"  | "ASRRRR"        | "TREATS"      | "SALT EAR"
+}
+
+// What the chef and the master take.
+table marks_of(deal: Deal) -> (Int, Int) {
+  :glazed => (475, 940)
+  :yeasty => (545, 835)
+  :treats => (535, 905)
 }
 
 fn Model.new(deal: Deal) -> Model {
@@ -70,7 +79,8 @@ fn Model.tips(self) -> Int {
 
 fn Model.takings(self) -> Int { @sold.sum(it => it.1) + @tips() }
 
-data Score { stars: Int = 0, cents: Int = 0 }
+// The rosettes count from 1, for bronze.
+data Score { stars: Int = 0, cents: Int = 0, rosette: Int = 0, has_given_up: Bool = false }
 
 // The best result once this game has been served or left.
 fn Model.best(self, before: Score) -> Score {
@@ -81,7 +91,21 @@ fn Model.best(self, before: Score) -> Score {
   var stars = 1
   if @sides().all(side => sold.has(side)) { stars += 1 }
   if @pieces.all(it => 3 <= it.up.shade <= 5 and 3 <= it.down.shade <= 5) { stars += 1 }
-  Score { stars: max(before.stars, stars), cents: max(before.cents, served.takings()) }
+  (chef, master) = marks_of(@deal)
+  cents = served.takings()
+  var rosette = 0
+  if stars == 3 {
+    if cents > chef { rosette = 1 }
+    if 2 * cents >= chef + master { rosette = 2 }
+    if cents >= master and not before.has_given_up { rosette = 3 }
+  }
+
+  Score {
+    ..before,
+    stars: max(before.stars, stars),
+    cents: max(before.cents, cents),
+    rosette: max(before.rosette, rosette),
+  }
 }
 
 fn expect_same(tab: BrowserTab, model: Model, best: Score) {
@@ -98,8 +122,20 @@ fn expect_same(tab: BrowserTab, model: Model, best: Score) {
     == model.sold.map(it => "{it.0} {money(it.1)}")
       + ["Tips for even frying {money(model.tips())}", "Total {money(model.takings())}"]
 
-  entry = "[{model.deal.pick},\{\"stars\":{best.stars},\"cents\":{best.cents}}]"
-  saved = if best.stars > 0 { some("\{\"bests\":[{entry}],\"given_up\":[]}") } else { none }
+  expect tab.count(css(".till .given-up")) == (if best.has_given_up { 1 } else { 0 })
+
+  rosette = match best.rosette {
+    0 => ""
+    1 => `,"rosette":"bronze"`
+    2 => `,"rosette":"silver"`
+    else => `,"rosette":"gold"`
+  }
+
+  result = "[{model.deal.pick},\{\"stars\":{best.stars},\"cents\":{best.cents}{rosette}}]"
+  bests = if best.stars > 0 { result } else { "" }
+  given_up = if best.has_given_up { model.deal.pick } else { "" }
+  text = "\{\"bests\":[{bests}],\"given_up\":[{given_up}]}"
+  saved = if best.stars > 0 or best.has_given_up { some(text) } else { none }
   expect tab.stored(:local, "records") == saved
 }
 
@@ -114,6 +150,7 @@ type Action =
   | serve
   | start_over
   | visit_batch_2
+  | watch_master(agrees: Bool)
 
 fn play_both(actions: [Action], deal: Deal = :glazed) {
   tab = open_muted(pick: deal.pick)
@@ -153,6 +190,18 @@ fn play_both(actions: [Action], deal: Deal = :glazed) {
         tab.click("Back to the fryer")
         best = model.best(best)
         model.sold.append(model.tags())
+      }
+      :watch_master(agrees) => {
+        tab.click("Watch the master")
+        has_gold = model.best(best).rosette == 3
+        if not has_gold {
+          tab.click(if agrees { "Watch, and give up gold" } else { "Keep trying" })
+        }
+
+        if has_gold or agrees {
+          tab.click("Return to my batch")
+          best = Score { ..model.best(best), has_given_up: not has_gold }
+        }
       }
       :start_over | :visit_batch_2 => {
         if action == :visit_batch_2 {
@@ -198,6 +247,26 @@ test "and records the same results whether the games are served or left" {
   var actions = List<Action>()
   for flips in [1, 2, 1, 5, 8, 3] {
     for _ in 0..flips { actions.extend([Action.sell_all, Action.recipe]) }
+    actions.extend([ending, Action.start_over])
+  }
+
+  play_both(actions)
+}
+
+// These win bronze, silver, gold's takings and then bronze again, and end with the last flip's
+// words unsold. The master is watched before any of them, or not at all.
+test "and the same rosettes, however the games end and whenever the master is watched" {
+  set_time_limit(5m)
+  ending = each(Action.serve, Action.start_over, Action.watch_master(agrees: false))
+  watched_before = each(0, 2, 3, 4)
+  bronze = first_recipe + [(3, 5)]
+  var actions = List<Action>()
+  for i, flips in [bronze, first_master[..9].list(), first_master, bronze] {
+    if i == watched_before { actions.push(:watch_master(agrees: true)) }
+    for (first, last) in flips {
+      actions.extend([Action.sell_all, Action.flip(samples.run(first, last))])
+    }
+
     actions.extend([ending, Action.start_over])
   }
 
