@@ -240,6 +240,7 @@ pub fn Game.stars(self) -> Int {
 pub fn following(batch: Batch, recipe: [Run]) -> Game {
   claim result.batch == batch and (result.flips == recipe or result.row.is_burnt())
   claim result.flips.size <= recipe.size and result.flips == recipe[..result.flips.size]
+  claim result.offers().is_empty()
   claim if recipe == batch.recipe { result.stars() == 3 }
 
   var game = Game(batch)
@@ -256,6 +257,7 @@ pub fn following(batch: Batch, recipe: [Run]) -> Game {
     game.sell_all()
   }
 
+  prove every offer in game.offers() { not game.is_for_sale(offer.word) }
   game
 }
 

@@ -2,6 +2,7 @@
 import ./batch { Batch }
 import ./game { chef_takings, following }
 import ./rich_recipe
+import ./rosettes { Marks }
 import ./row { Run }
 
 pub type Master {
@@ -14,6 +15,16 @@ pub type Master {
   claim following(@batch, @recipe).stars() == 3
   claim following(@batch, @recipe).takings() == @cents
   claim @cents >= chef_takings(@batch)
+
+// Gold is never out of reach: the master's own recipe wins it, unless it has been given up.
+pub proof fn the_recipe_wins_gold(master: Master, marks: Marks) {
+  require marks.master == master.cents and not marks.is_gold_given_up
+  claim marks.won_by(following(master.batch, master.recipe)) == :gold
+
+  // Serving finds nothing left to sell.
+  cooked = following(master.batch, master.recipe)
+  prove identical(cooked.as_served(), cooked)
+}
 
 // The search is too slow to make while a batch opens.
 pub fn Master.new(batch: Batch) -> Master {

@@ -67,7 +67,8 @@ pub fn Records.add(edit self, pick: Pick, score: Best) {
   claim @best(pick).cents == max(score.cents, old @best(pick).cents)
 
   // A batch whose gold was given up records silver at most, whatever the caller knew.
-  spec earned = min(rank(score.rosette), rank(if old @given_up.has(pick) { :silver } else { :gold }))
+  spec earned =
+    min(rank(score.rosette), rank(if old @given_up.has(pick) { :silver } else { :gold }))
   claim rank(@best(pick).rosette) == max(earned, rank(old @best(pick).rosette))
   claim identical(@given_up, old @given_up)
 
@@ -93,7 +94,9 @@ pub fn Records.add(edit self, pick: Pick, score: Best) {
 pub fn Records.give_up_gold(edit self, pick: Pick) {
   claim identical(@bests, old @bests)
   claim @given_up.has(pick) == (old @given_up.has(pick) or @best(pick).rosette != :gold)
-  claim every other: Pick { other == pick or @given_up.has(other) == (old @given_up).has(other) }
+  claim every other: Pick {
+    other == pick or @given_up.has(other) == (old @given_up).has(other)
+  }
 
   if @best(pick).rosette != :gold { _ = @given_up.add(pick) }
 }

@@ -30,6 +30,7 @@ var latest_master: Master? = none
 
 // These are none for a moment after a batch opens.
 live master = if @latest_master is some(it) and it.batch == @batch { some(it) } else { none }
+
 pub live marks = @master.map(it => {
   Marks { chef: @chef_cents, master: it.cents, is_gold_given_up: @is_gold_given_up }
 })
