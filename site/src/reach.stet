@@ -35,6 +35,7 @@ pub proof fn listed_words_can_be_sold(game: Game, word: Text) {
     }
   }
 
+  // The flips that show a word are the ones after which it sells.
   prove every run: Run {
     if not game.row.flipped(run).is_burnt()
         and game.row.flipped(run).shows(word)
@@ -162,8 +163,7 @@ fn in_order(list: [Text]) -> List<Text> {
   claim is_in_order(result)
 
   var distinct = List<Text>()
-  for at, word in list {
-    invariant every other: Text { distinct.has(other) == list[..at].has(other) }
+  for word in list {
     invariant every b in 0..distinct.size {
       every a in 0..b { distinct[a] != distinct[b] }
     }
