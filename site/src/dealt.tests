@@ -10,6 +10,8 @@ import ./prices { money }
 
 // Each line is a pick as it's saved, and then its batch as `describe` writes it. There's every
 // numbered batch, a special and a surprise for every featured word, and some far dates and seeds.
+// The last seven would change if dealing took notice of more words: four in their letters, and
+// three in the chef's last flip.
 const dealt: Str = embed "dealt.txt"
 
 fn recorded() -> List<(Pick, Text)> {

@@ -250,3 +250,10 @@
 {"surprise":999999999} GBESRA/EROAEL GREASE,BEAR,ALE 44 22 56 45 35 16 15 12 420
 {"surprise":2147483648} WFEOCE/FMRALG COFFEE,WARM,LEG 24 35 13 66 14 55 33 12 415
 {"surprise":4294967295} ESOSTE/ATFPIR FEASTS,RIPE,OAT 13 26 22 35 12 46 66 36 655
+{"daily":"2027-07-29"} LSIMEE/PILZZN SIZZLE,LIME,SIP 23 13 35 36 56 12 34 35 450
+{"daily":"2028-01-02"} SSECCE/FAINPN PECANS,NICE,CAFE 34 15 56 25 66 23 11 36 455
+{"daily":"2029-12-05"} SGOABS/TWEEST SWEETS,GOAT,BEET 56 22 34 35 16 26 13 36 495
+{"daily":"2030-04-23"} RADSOT/IEBUCL SORBET,CUBE,DICE 25 11 13 66 24 35 55 11 420
+{"daily":"2029-04-19"} ERSYLS/PIHCUD SYRUPS,CHIP,DELI 15 13 34 22 16 35 26 56 530
+{"daily":"2029-06-30"} AIELIN/OCISRD RAISIN,COIN,DELI 14 12 15 33 36 23 13 36 485
+{"daily":"2033-01-05"} ECRSOS/DRAEPO CREPES,PEAR,SODA 25 13 15 26 16 56 23 44 610
