@@ -37,7 +37,7 @@
 {"daily":"2027-01-19"} FOSDEA/OPRCLW POWDER,FOWL,CAFE 36 45 12 24 34 56 14 23 500
 {"daily":"2027-01-20"} YEYSTE/DMKTIA YEASTY,KITE,YAMS 33 45 36 23 22 16 44 55 545
 {"daily":"2027-01-21"} FAIVER/AHLTOO FLAVOR,HIVE,OAR 22 23 55 25 15 16 26 24 380
-{"daily":"2027-01-22"} PPLUTS/SEBACN PLATES,CUBE,TEN 44 25 24 66 55 12 36 34 480
+{"daily":"2027-01-22"} PPLUTS/SEBACN PLATES,CUBE,TEN 44 25 24 66 55 12 36 34 505
 {"daily":"2027-01-23"} UWAEDT/ESSNLV WALNUT,SEED,WAVE 13 35 12 36 22 11 56 14 430
 {"daily":"2027-01-24"} AKESPL/OHSIFA FLAKES,SPA,FISH 66 15 26 25 56 14 11 14 545
 {"daily":"2027-01-25"} PICSCN/TNANUI PICNIC,PANS,SUN 23 55 26 11 66 45 16 33 400
@@ -95,7 +95,7 @@
 {"daily":"2027-03-18"} TPSDUC/KSYMAE STEAMY,PEA,DUCK 36 12 22 15 66 33 26 12 470
 {"daily":"2027-03-19"} DFFESE/ORALCA COFFEE,ROSE,LARD 14 15 22 16 24 26 46 15 565
 {"daily":"2027-03-20"} MILPME/SNOLLI LEMONS,MILL,LIP 45 56 16 11 12 13 26 11 490
-{"daily":"2027-03-21"} ERINST/GUDAPS SPREAD,DUST,RING 24 16 46 33 26 11 55 25 770
+{"daily":"2027-03-21"} ERINST/GUDAPS SPREAD,DUST,RING 24 16 46 33 26 11 55 25 795
 {"daily":"2027-03-22"} CTRUSI/FDLOGP CITRUS,GOLD,FIT 26 22 36 11 66 35 12 26 435
 {"daily":"2027-03-23"} TGADES/LLNAUC LADLES,TANG,CUT 22 24 14 16 33 44 36 46 475
 {"daily":"2027-03-24"} SCNGIE/KPLAOP SPONGE,COAL,LICK 35 22 45 15 66 12 55 35 465
@@ -116,7 +116,7 @@
 {"daily":"2027-04-08"} SZSEKY/NELAZI SIZZLE,ALE,SKY 26 46 55 23 14 66 15 22 310
 {"daily":"2027-04-09"} RMTTTR/NENIUB BUTTER,MINT,TEN 34 16 66 36 12 22 24 56 430
 {"daily":"2027-04-10"} HARAAG/SEPERT GRAPES,HARE,EAT 44 66 16 15 22 14 56 36 620
-{"daily":"2027-04-11"} MMEOHE/DITISR SIMMER,TIDE,HOME 15 66 35 23 12 44 16 36 425
+{"daily":"2027-04-11"} MMEOHE/DITISR SIMMER,TIDE,HOME 15 66 35 23 12 44 16 36 435
 {"daily":"2027-04-12"} BRIRCN/EUNAAH BRUNCH,BRAN,AIR 34 23 66 15 35 26 24 16 430
 {"daily":"2027-04-13"} PDARPK/EELOGN GOLDEN,LEEK,PEAR 15 44 66 25 16 22 35 11 530
 {"daily":"2027-04-14"} NSESPD/FIUOTP SIFTED,SOUP,SIP 34 13 45 36 11 26 55 12 575
@@ -157,7 +157,7 @@
 {"surprise":21} CBGGSI/LEMUYR CRUMBS,EGGS,YUM 22 26 36 35 16 23 13 15 455
 {"surprise":22} NCHCRR/AEBWEU CRUNCH,CHEW,BEAR 45 15 36 12 26 16 56 15 465
 {"surprise":23} DUCRTR/YDOOFS CRUSTY,FOOD,FRY 16 22 14 35 45 66 15 14 570
-{"surprise":24} BEASVO/DDURER DEVOUR,BEAR,RED 46 11 35 66 14 23 16 13 505
+{"surprise":24} BEASVO/DDURER DEVOUR,BEAR,RED 46 11 35 66 14 23 16 13 530
 {"surprise":25} ERISRN/TAONDE DINNER,RISE,OATS 56 13 26 12 14 16 24 26 485
 {"surprise":26} MCEDTP/OUNEIS DONUTS,MENU,DICE 24 12 66 25 22 16 23 14 590
 {"surprise":27} DYAGHU/AGORDA DOUGHY,DOG,DRY 66 23 36 45 13 16 35 56 405
@@ -209,14 +209,14 @@
 {"surprise":73} SEIOWD/RPELAB POWDER,SIP,BALE 23 22 16 14 36 34 13 45 415
 {"surprise":74} UTRTIS/INTAOG RAISIN,GOAT,RUG 26 15 22 25 56 16 13 35 450
 {"surprise":75} ECETNS/NAPPIR RECIPE,PANS,PEA 15 33 16 46 14 23 25 56 470
-{"surprise":76} RGISHG/SEEMIL RELISH,LIME,EGGS 22 36 46 16 23 15 13 15 465
+{"surprise":76} RGISHG/SEEMIL RELISH,LIME,EGGS 22 36 46 16 23 15 13 15 490
 {"surprise":77} LAEAKE/CUDRAS SAUCER,DUCK,LAKE 14 11 34 16 23 25 12 56 450
 {"surprise":78} CIOMES/HSBNAL SCONES,HOME,LAMB 12 22 44 16 33 46 11 16 660
 {"surprise":79} CEOPSR/HSTALO SCOOPS,SHOP,COLA 12 22 36 46 16 45 14 25 665
 {"surprise":80} SOGGSS/OEAEME SESAME,EGGS,GEM 22 46 34 16 14 44 12 16 490
 {"surprise":81} SWSKPD/OHINAE SHAKES,SWAN,KID 35 44 22 56 13 55 16 46 440
 {"surprise":82} SGISAN/ADDETF SIFTED,GIFT,SAND 46 36 26 25 11 33 44 26 395
-{"surprise":83} SMHRST/MPIAEE SIMMER,HEAT,SIP 45 56 14 33 11 13 16 46 360
+{"surprise":83} SMHRST/MPIAEE SIMMER,HEAT,SIP 45 56 14 33 11 13 16 46 370
 {"surprise":84} SIURLZ/EEZIPO SIZZLE,SIP,POUR 35 46 26 24 15 14 66 14 485
 {"surprise":85} BELDIS/ECISLI SLICED,BELL,LID 45 56 15 22 26 36 13 45 495
 {"surprise":86} KSAANN/RABSCE SNACKS,BARN,SEA 14 36 23 22 16 55 33 15 505
@@ -250,10 +250,10 @@
 {"surprise":999999999} GBESRA/EROAEL GREASE,BEAR,ALE 44 22 56 45 35 16 15 12 420
 {"surprise":2147483648} WFEOCE/FMRALG COFFEE,WARM,LEG 24 35 13 66 14 55 33 12 415
 {"surprise":4294967295} ESOSTE/ATFPIR FEASTS,RIPE,OAT 13 26 22 35 12 46 66 36 655
-{"daily":"2027-07-29"} LSIMEE/PILZZN SIZZLE,LIME,SIP 23 13 35 36 56 12 34 35 450
-{"daily":"2028-01-02"} SSECCE/FAINPN PECANS,NICE,CAFE 34 15 56 25 66 23 11 36 455
-{"daily":"2029-12-05"} SGOABS/TWEEST SWEETS,GOAT,BEET 56 22 34 35 16 26 13 36 495
-{"daily":"2030-04-23"} RADSOT/IEBUCL SORBET,CUBE,DICE 25 11 13 66 24 35 55 11 420
+{"daily":"2027-07-29"} LSIMEE/PILZZN SIZZLE,LIME,SIP 23 13 35 36 56 12 34 35 460
+{"daily":"2028-01-02"} SSECCE/FAINPN PECANS,NICE,CAFE 34 15 56 25 66 23 11 36 465
+{"daily":"2029-12-05"} SGOABS/TWEEST SWEETS,GOAT,BEET 56 22 34 35 16 26 13 36 505
+{"daily":"2030-04-23"} RADSOT/IEBUCL SORBET,CUBE,DICE 25 11 13 66 24 35 55 11 440
 {"daily":"2029-04-19"} ERSYLS/PIHCUD SYRUPS,CHIP,DELI 15 13 34 22 16 35 26 56 530
-{"daily":"2029-06-30"} AIELIN/OCISRD RAISIN,COIN,DELI 14 12 15 33 36 23 13 36 485
+{"daily":"2029-06-30"} AIELIN/OCISRD RAISIN,COIN,DELI 14 12 15 33 36 23 13 36 500
 {"daily":"2033-01-05"} ECRSOS/DRAEPO CREPES,PEAR,SODA 25 13 15 26 16 56 23 44 610

@@ -2,7 +2,7 @@
 // Nothing here has to be right for the rules to hold, since `Batch.verified` has the last word.
 import random { Rng }
 import ./batch { Batch }
-import ./game { chef_takings }
+import ./game { following }
 import ./row { Row, Run, all_runs, row_size }
 import ./words
 
@@ -35,7 +35,13 @@ fn with_best_ending(batch: Batch) -> Batch {
     Batch.verified(batch.start, batch.featured, batch.sides, opening + [last])
   })
 
-  choices.max_by(chef_takings) else panic("the batch's own last flip is one of the choices")
+  choices.max_by(takings_as_dealt) else panic("the batch's own last flip is one of the choices")
+}
+
+// What the chef takes without the added words.
+fn takings_as_dealt(batch: Batch) -> Int {
+  cooked = following(batch, batch.recipe)
+  cooked.takings() - cooked.sales.filter(sale => words.added.has(sale.word)).sum(sale => sale.cents)
 }
 
 fn attempt(brief: Brief, edit rng: Rng) -> Batch? {
@@ -125,9 +131,10 @@ fn Stamps.spell(self, faces: Str, edit rng: Rng) -> Text {
   letters
 }
 
-// Nothing is given away at the start, and no doughnut has the same letter on both faces.
+// Nothing but an added word is given away at the start, and no doughnut has the same letter on both
+// faces.
 fn is_good_start(start: Row, brief: Brief) -> Bool {
-  words.found_in(start.tops()).is_empty()
+  words.found_in(start.tops()).all(word => words.added.has(word))
     and start.doughnuts.all(doughnut => doughnut.top.letter != doughnut.under.letter)
     and not is_within(start, brief.featured, min(brief.depth - 1, deepest_check))
 }

@@ -15,14 +15,14 @@ fn lead_of(master: Master) -> Int {
   master.cents - chef_takings(master.batch)
 }
 
-// Recorded rosettes were judged by these takings, so they mustn't drift.
+// Rosettes are judged by these takings, so only a change to the words may move them.
 test "the numbered masters take $150 between them, and each $2 more than the chef" {
   set_time_limit(120s)
   masters = List.filled_by(batch_count, i => Master(Pick.numbered(i + 1).batch()))
   expect masters.sum(it => it.cents) >= 15_000
   for master in masters { expect lead_of(master) >= 200 }
   expect masters.map(it => it.cents)
-    == [940, 940, 965, 890, 850, 850, 985, 950, 770, 940, 860, 635, 715, 920, 735, 970, 810, 760]
+    == [1000, 940, 965, 895, 875, 850, 985, 950, 770, 940, 860, 635, 720, 920, 735, 970, 810, 760]
 }
 
 // That's one special for each featured word. Their total is pinned for the same reason.
@@ -34,12 +34,23 @@ test "the specials' masters average $3 more than the chef" {
   })
 
   expect leads.sum() >= 300 * leads.size
-  expect leads.sum() == 42_250
+  expect leads.sum() == 42_420
 }
 
 test "any surprise has a master who beats the chef" (seed: u32) {
   set_time_limit(10m)
   expect lead_of(Master(Pick.surprise(seed).batch())) > 0
+}
+
+// `lead_of` sells nothing before the first flip, and the master does. The first seed was generated,
+// and its master once took 10¢ more. The rest open with each short added word, and with two at
+// once.
+test "a word that shows as the batch opens makes no difference to the master's takings" {
+  set_time_limit(120s)
+  batch =
+    Pick.surprise(each(397_553_978, 8758, 2800, 6376, 3942, 1034, 324, 1311, 2211, 28_102)).batch()
+  expect not Game(copy batch).offers().is_empty()
+  expect lead_of(Master(batch)) > 0
 }
 
 test "the chef's recipe stands in for one that misses a star, burns or takes less" {

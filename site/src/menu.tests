@@ -3,7 +3,7 @@ import ./game { cooked_by_chef }
 fn expect_three_stars(pick: Pick) {
   batch = pick.batch()
   expect cooked_by_chef(batch, batch.recipe.size).stars() == 3
-  expect words.found_in(batch.start.tops()).is_empty()
+  expect words.found_in(batch.start.tops()).all(word => words.added.has(word))
 }
 
 test "the chef earns three stars on every numbered batch" {
@@ -37,6 +37,11 @@ test "any seed makes a batch" (seed: u32) {
 test "every word that can be ordered is built in" {
   expect featured_words.all(word => word.size == 6 and words.is_built_in(word))
   expect invent.side_words.filter(word => not words.is_built_in(word)) == []
+}
+
+test "no added word can be ordered" {
+  orders = featured_words + numbered.map(it => it.0) + invent.side_words
+  expect orders.filter(word => words.added.has(word)) == []
 }
 
 expect Shift.all.flat_map(shift => shift.numbers()) == List.filled_by(batch_count, i => i + 1)

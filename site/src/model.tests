@@ -24,7 +24,7 @@ table Deal | pick: Str                | tops: Str | undersides: Str | featured: 
 
 // What the chef and the master take.
 table marks_of(deal: Deal) -> (Int, Int) {
-  :glazed => (475, 940)
+  :glazed => (475, 1000)
   :yeasty => (545, 835)
   :treats => (535, 905)
 }

@@ -37,7 +37,7 @@ pub const first_recipe: List<(Int, Int)> = [
   (1, 4), (4, 5), (1, 6), (2, 3), (3, 4), (1, 3), (4, 6), (1, 2),
 ]
 
-// The master's recipe for batch 1, which takes $9.40.
+// The master's recipe for batch 1, which takes $10.00.
 pub const first_master: List<(Int, Int)> = [
   (1, 4), (4, 5), (5, 5), (3, 6), (1, 5), (4, 4), (1, 4), (6, 6), (5, 6), (3, 6),
 ]

@@ -97,9 +97,9 @@ test "the chef's flips win no rosette, by 5¢" {
 test "the receipt names the rosette, and how much more the next needs" {
   set_time_limit(120s)
   (flips, total, said) = each<(List<(Int, Int)>, Text, List<Text>)>(
-    (first_recipe + [(3, 5)], "$5.25", ["Bronze rosette", "Silver needs $1.85 more."]),
-    (first_master[..9], "$8.15", ["Silver rosette", "Gold needs $1.25 more."]),
-    (first_master, "$9.40", ["Gold rosette"]),
+    (first_recipe + [(3, 5)], "$5.25", ["Bronze rosette", "Silver needs $2.15 more."]),
+    (first_master[..9], "$8.75", ["Silver rosette", "Gold needs $1.25 more."]),
+    (first_master, "$10.00", ["Gold rosette"]),
   )
 
   tab = open_muted()

@@ -71,7 +71,7 @@ test "a game wins the same whether it's served or left, even before the master i
   }
 
   tab.reload()
-  expect standing(tab) == ("GLAZED ★ ★ ★ Best $9.40 Gold", "1 gold, 0 silver, 0 bronze")
+  expect standing(tab) == ("GLAZED ★ ★ ★ Best $10.00 Gold", "1 gold, 0 silver, 0 bronze")
 }
 
 test "a better rosette that this tab hasn't heard of isn't lowered" {

@@ -11,7 +11,7 @@ with test_tabs
 test "the till gives the takings that each rosette needs" {
   tab = open_muted()
   wait(2s)
-  expect rosette_marks(tab) == ["Bronze $4.80", "Silver $7.10", "Gold $9.40"]
+  expect rosette_marks(tab) == ["Bronze $4.80", "Silver $7.40", "Gold $10.00"]
 }
 
 test "a batch can be played before its master is found, and never shows another's marks" {
@@ -23,7 +23,7 @@ test "a batch can be played before its master is found, and never shows another'
   flip(tab, 3, 3)
   expect tops(tab) == "BPIESR" and rosette_marks(tab) == ["Bronze $4.05", "Silver …", "Gold …"]
   wait(2s)
-  expect rosette_marks(tab) == ["Bronze $4.05", "Silver $6.45", "Gold $8.90"]
+  expect rosette_marks(tab) == ["Bronze $4.05", "Silver $6.50", "Gold $8.95"]
 }
 
 // The page runs as JavaScript, and this test as native code.

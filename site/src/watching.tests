@@ -60,8 +60,8 @@ test "agreeing shows the recipe, records the player's game, and keeps it open" {
     tab.click("Next flip")
   }
 
-  expect status(tab) == "That's three stars and $9.40, with nothing burnt."
-  expect till(tab).last() == "Total $9.40" and goals(tab).all(goal => goal.starts_with("★"))
+  expect status(tab) == "That's three stars and $10.00, with nothing burnt."
+  expect till(tab).last() == "Total $10.00" and goals(tab).all(goal => goal.starts_with("★"))
   tab.click("Return to my batch")
   expect tops(tab) == "GLAZED" and tab.is_visible("1 flip, of 10 at most")
   expect till(tab).last() == "Total 0¢"
@@ -79,7 +79,7 @@ test "that batch then wins silver at most, after Undo, a reload and Start over t
   expect has_given_up(tab)
   cook(tab, first_master)
   expect serve(tab) == ["Silver rosette", given_up]
-  expect standing(tab) == ("GLAZED ★ ★ ★ Best $9.40 Silver", "0 gold, 1 silver, 0 bronze")
+  expect standing(tab) == ("GLAZED ★ ★ ★ Best $10.00 Silver", "0 gold, 1 silver, 0 bronze")
 
   // Gold's takings haven't won gold, so it asks again.
   watch_and_return(tab)
@@ -100,7 +100,7 @@ test "it asks nothing once this game has won gold, or a recorded one has" {
   flip(tab, 3, 6)
   tab.click("Watch the master")
   expect is_watching(tab) and not has_given_up(tab)
-  expect standing(tab) == ("GLAZED ★ ★ ★ Best $9.40 Gold", "1 gold, 0 silver, 0 bronze")
+  expect standing(tab) == ("GLAZED ★ ★ ★ Best $10.00 Gold", "1 gold, 0 silver, 0 bronze")
   tab.click("Return to my batch")
   expect serve(tab) == ["Gold rosette"]
   tab.click("Start over")

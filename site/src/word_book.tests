@@ -11,10 +11,10 @@ test "the book lists what the doughnuts can spell, and ticks what's been sold" {
   tab.click("Words")
   listed = tab.texts(css(".by-length li"))
   expect tab.texts(css("dialog mark")) == ["LAZE ✓"]
-  expect listed[..2] == ["GLAZED", "GRAZED"]
+  expect listed[..3] == ["GLAZED", "GLOBES", "GRAZED"]
   expect listed.has("BREAD") and listed.has("LAMB") and listed.has("TOM")
   expect not listed.has("LAMBS") and not listed.has("MEAT") and not listed.has("DOG")
-  expect tab.has_text(css(".spellable"), "can spell {listed.size} of the 5,823 built-in words")
+  expect tab.has_text(css(".spellable"), "can spell {listed.size} of the 5,855 built-in words")
 }
 
 // All that Words says before its list of what the batch can spell.

@@ -7,6 +7,11 @@ const four: Str = embed "words/four.txt"
 const five: Str = embed "words/five.txt"
 const six: Str = embed "words/six.txt"
 
+// These came after batches were first dealt. Dealing takes no notice of them, so that a number, a
+// date or a seed goes on giving the same batch.
+const added_list: Str = embed "words/added.txt"
+pub const added: List<Text> = split(added_list)
+
 // A proof knows a large constant by its type, so this says what looking a word up relies on.
 pub type WordList { pub readonly list: List<Text> }
   claim every word in @list { word.size >= 3 }
@@ -21,7 +26,7 @@ fn WordList.new(text: Str) -> WordList {
 }
 
 // Every word, in capitals and in alphabetical order.
-pub const all = WordList("{three} {four} {five} {six}")
+pub const all = WordList("{three} {four} {five} {six} {added_list}")
 
 pub fn split(text: Str) -> List<Text> {
   var found = List<Text>()

@@ -1,7 +1,7 @@
 import ./row { row_size }
 
 test "every word is in capitals, fits the row, and is listed once" {
-  expect all.list.size > 5800 and Set.of(all.list).size == all.list.size
+  expect all.list.size == 5855 and Set.of(all.list).size == all.list.size
   for word in all.list {
     expect shortest_word <= word.size <= row_size
     expect word.bytes.all(letter => letter is 'A'..='Z')
@@ -9,8 +9,18 @@ test "every word is in capitals, fits the row, and is listed once" {
   }
 }
 
+test "the added words are the 32 that were asked for" {
+  short = "ABS ADS MEH NAH PHO RAD SEC SIM"
+  long = """
+    ALMOST AMBLED BETTER BLASTS BLAZED BOASTS BOLTED FAMILY GAMBLE GLOBES GRADES LANDED
+    LESSON LISTED MODELS MORALS NAILED NATION NUMBER PASTED RENTED REPORT TESTED TRADED
+    """
+
+  expect added == split("{short} {long}") and added.all(word => is_built_in(word))
+}
+
 test "nothing else is a word" {
-  expect not is_built_in(each("", "A", "AT", "GLAZ", "GLAZEDX", "glazed", "ZZZ"))
+  expect not is_built_in(each("", "A", "AT", "SOT", "GLAZ", "GLAZEDX", "glazed", "ZZZ"))
 }
 
 expect found_in("PLATES") == ["PLATES", "PLATE", "LATE", "ATE"]
