@@ -1,0 +1,105 @@
+// The words that were added after batches had been dealt, and games and results had been saved.
+import test_tabs { BrowserTab, css, open_blank_tab }
+import ./playing {
+  award, choose, cook, first_master, flip, goals, open_muted, rosette_marks, standing, status, till,
+  tops,
+}
+
+with test_tabs
+
+fn tags(tab: BrowserTab) -> List<Text> { tab.texts(css(".tag:not(.all)")) }
+
+fn open_with_saved(slot: Str, text: Str) -> BrowserTab {
+  tab = open_blank_tab()
+  tab.store(:local, "muted", "true")
+  tab.store(:local, slot, text)
+  tab.visit("/")
+  tab
+}
+
+test "Words lists them, within reach and below" {
+  tab = open_muted()
+  tab.click("Words")
+  listed = tab.texts(css(".by-length li"))
+  expect tab.has_text(css(".spellable"), "can spell 239 of the 5,855 built-in words")
+  expect listed.size == 239 and listed.has("GLOBES") and listed.has("RAD")
+  tab.click("Close")
+  cook(tab, first_master[..3])
+  tab.click("Words")
+  expect tab.texts(css(`[aria-label="One flip away"] li`)).join(" ")
+    == "GLOBES GLOBE LOBES GLOB GRAM LOBE BED GOB LAB LOB MOB RAM"
+}
+
+test "one that still shows counts as sold when the game is served or left" {
+  tab = open_muted()
+  cook(tab, first_master[..3])
+  flip(tab, 3, 6)
+  expect tags(tab)[0] == "GLOBES 60¢"
+  if each(false, true) {
+    tab.click("Serve")
+    tab.click("Next batch")
+  } else {
+    choose(tab, "Batch 2")
+  }
+
+  expect standing(tab).0 == "GLAZED ★ ★ ☆ Best $5.00"
+}
+
+test "one sells once, until Undo takes the sale back" {
+  tab = open_muted(pick: `{"numbered":3}`)
+  flip(tab, 4, 5)
+  flip(tab, 1, 4)
+  expect tops(tab) == "TTTADS" and tags(tab) == ["TAD 10¢", "ADS 10¢"]
+  tab.click("Sell ADS")
+  flip(tab, 1, 1)
+  expect tops(tab) == "NTTADS" and tags(tab) == ["Sell TAD 10¢"]
+  for _ in 0..2 { tab.click("Undo") }
+  flip(tab, 1, 4)
+  expect tags(tab) == ["TAD 10¢", "ADS 10¢"]
+}
+
+test "ALMOST has a tag, and SOT still hasn't" {
+  tab = open_muted(pick: `{"numbered":14}`)
+  for (first, last) in [(1, 2), (3, 6), (1, 3), (1, 4), (4, 5)] { flip(tab, first, last) }
+  expect tags(tab) == ["ALMOST 55¢", "MOST 25¢"]
+  choose(tab, "Batch 1")
+  flip(tab, 3, 6)
+  flip(tab, 4, 5)
+  expect tops(tab) == "BSOTEL" and tags(tab) == []
+}
+
+// The version before these words saved this, after four flips with all sold after each.
+const old_session = `{"pick":{"numbered":1},"steps":[{"flip":{"first":0,"last":3}},`
+  + `{"sell":"GLAZED"},{"sell":"GLAZE"},{"sell":"LAZE"},{"sell":"ZED"},`
+  + `{"flip":{"first":3,"last":4}},{"sell":"GLAM"},{"sell":"LAMB"},{"sell":"LAM"},`
+  + `{"flip":{"first":4,"last":4}},{"flip":{"first":2,"last":5}},`
+  + `{"sell":"GLOBE"},{"sell":"LOBES"},{"sell":"GLOB"},{"sell":"LOBE"},{"sell":"LOB"}]}`
+
+test "a game that was saved before them doesn't gain a sale" {
+  tab = open_with_saved("session", old_session)
+  expect till(tab).last() == "Total $4.40" and tags(tab) == ["Sell GLOBES 60¢"]
+}
+
+test "a gold that was won before them is kept, and the master is still free to watch" {
+  saved = `{"bests":[[{"numbered":1},{"stars":3,"cents":940,"rosette":"gold"}]],"given_up":[]}`
+  kept = (Text("GLAZED ★ ★ ★ Best $9.40 Gold"), Text("1 gold, 0 silver, 0 bronze"))
+  tab = open_with_saved("records", saved)
+  expect standing(tab) == kept
+  tab.click("Watch the master")
+  expect tab.count(css("dialog")) == 0
+  for _ in first_master { tab.click("Next flip") }
+  expect status(tab) == "That's three stars and $10.00, with nothing burnt."
+  expect goals(tab).all(goal => goal.starts_with("★"))
+  expect till(tab).last() == "Total $10.00" and rosette_marks(tab)[2] == "Gold $10.00"
+  tab.click("Return to my batch")
+
+  // The game that won it, which left GLOBES unsold, is only worth silver now.
+  cook(tab, first_master[..3])
+  flip(tab, 3, 6)
+  for word in ["GLOBE", "LOBES", "GLOB", "LOBE", "LOB"] { tab.click("Sell {word}") }
+  cook(tab, first_master[4..])
+  tab.click("Serve")
+  expect award(tab) == ["Silver rosette", "Gold needs 60¢ more."]
+  tab.click("Close")
+  expect standing(tab) == kept and tab.stored(:local, "records") == saved
+}
