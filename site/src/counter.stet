@@ -65,7 +65,7 @@ view Controls() {
         "Undo"
       </button>
     }
-    <button disabled={not shop.has_begun} on.click={shop.start_over()}>
+    <button disabled={not shop.can_start_over} on.click={shop.start_over()}>
       <Icon name={icons.rotate_ccw}/>
       "Start over"
     </button>

@@ -15,11 +15,13 @@ data Side { letter: Char, shade: Int = 0 }
 data Piece { up: Side, down: Side }
 data Model { deal: Deal, pieces: List<Piece>, sold: List<(Text, Int)> = [] }
 
-// These are copied from dealt.txt. The two specials can show a word twice.
+// These are copied from dealt.txt. The first two specials can show a word twice, and the last
+// opens with RAD and ADS showing.
 table Deal | pick: Str                | tops: Str | undersides: Str | featured: Str | sides: Str {
   glazed   | `{"numbered":1}`         | "BSRTED"  | "ZALGMO"        | "GLAZED"      | "LAMB"
   yeasty   | `{"daily":"2027-01-20"}` | "YEYSTE"  | "DMKTIA"        | "YEASTY"      | "KITE YAMS"
   treats   | `{"daily":"2027-02-07"}` | "EALTTS"  | "ASRRRR"        | "TREATS"      | "SALT EAR"
+  sorbet   | `{"daily":"2030-04-23"}` | "RADSOT"  | "IEBUCL"        | "SORBET"      | "CUBE DICE"
 }
 
 // What the chef and the master take.
@@ -27,6 +29,7 @@ table marks_of(deal: Deal) -> (Int, Int) {
   :glazed => (475, 1000)
   :yeasty => (545, 835)
   :treats => (535, 905)
+  :sorbet => (440, 705)
 }
 
 fn Model.new(deal: Deal) -> Model {
@@ -207,7 +210,7 @@ fn play_both(actions: [Action], deal: Deal = :glazed) {
         if action == :visit_batch_2 {
           choose(tab, "Batch 2")
           choose(tab, "Batch 1")
-        } else if not earlier.is_empty() {
+        } else if not earlier.is_empty() or not model.sold.is_empty() {
           tab.click("Start over")
         }
 
@@ -284,4 +287,14 @@ test "and prices a word that shows twice by the rules" {
   opening = runs.map(((first, last)) => Action.flip(samples.run(first, last)))
   browning = List.filled(each(0, 2, 4), Action.flip(samples.run(1, 6)))
   play_both(opening + browning + [:sell(1), :reload, :sell_all, :undo], deal: deal)
+}
+
+// Undo leaves a sale from before the first flip, and Start over takes it back.
+test "and sells a word that shows as the batch opens" {
+  away = Action.flip(samples.run(1, 6))
+  play_both(
+    [:reload, :sell(1), :undo, :reload, :start_over, :sell_all, away, :undo, :undo, :start_over]
+      + [:sell(0), away, away, :sell_all, :serve],
+    deal: :sorbet,
+  )
 }

@@ -112,6 +112,9 @@ pub fn undo() {
   if save(undone) { tumble.play(run, is_backward: true) }
 }
 
+// A batch that opens with a word showing can have a sale before its first flip.
+pub live can_start_over = @has_begun or not @game.sales.is_empty()
+
 pub fn start_over() { open(@pick) }
 
 // The game that this replaces is recorded as if it had been served, unless this tab was behind.
