@@ -17,12 +17,35 @@ h2 { margin: 0; font-family: var(--font-heading); font-size: 1.35rem; font-style
 @keyframes shine { 40% { scale: 1.7; rotate: 30deg; } }
 
 .takings {
-  display: block;
   margin: 12px 0 0;
   padding-top: 10px;
   border-top: 2px dashed #d9c9b4;
   font-family: var(--font-till);
   font-size: 0.9rem;
+}
+
+.takings dl { display: block; margin: 0; }
+
+/* Beside the fryer, the sales get the height that the rest of the till leaves in the window. A phone
+   on its side can be this wide, but not this tall. */
+@media (width > 900px) and (height >= 600px) {
+  .takings { container-type: inline-size; }
+
+  .sales {
+    /* A reversed column stays scrolled to its end, where the newest sale is. */
+    display: flex;
+    flex-direction: column-reverse;
+    max-height: max(4.5lh, 100dvh - 41.5rem);
+    overflow: hidden auto;
+    /* The scroll bar goes in the paper's margin, so that the prices stay in line with the total. */
+    margin-inline: -4px -14px;
+    padding-left: 4px;
+    outline-offset: -2px;
+    scrollbar-width: thin;
+    scrollbar-color: #a8907b transparent;
+  }
+
+  .sales dl { width: 100cqw; }
 }
 
 .marks, .rosettes { display: block; margin: 6px 0 0; color: #7a4b2c; font-family: var(--font-till); font-size: 0.82rem; }

@@ -68,11 +68,20 @@ fn golden_faces(game: Game) -> Int {
 }
 
 view Takings(game: Game) {
-  <dl class="takings">
-    for sale in game.sales { <Line label={sale.word} cents={sale.cents}/> }
-    <Line label="Tips for even frying" cents={game.tip_cents()}/>
-    <Line class="total" label="Total" cents={game.takings()}/>
-  </dl>
+  <div class="takings">
+    if not game.sales.is_empty() {
+      // This takes the focus, so that the keys can scroll it.
+      <section class="sales" aria-label="Words sold" tabindex="0">
+        <dl>
+          for sale in game.sales { <Line label={sale.word} cents={sale.cents}/> }
+        </dl>
+      </section>
+    }
+    <dl>
+      <Line label="Tips for even frying" cents={game.tip_cents()}/>
+      <Line class="total" label="Total" cents={game.takings()}/>
+    </dl>
+  </div>
 }
 
 view Rosettes() {
