@@ -28,7 +28,7 @@ h2 { margin: 0; font-family: var(--font-heading); font-size: 1.35rem; font-style
 
 /* Beside the fryer, the sales get the height that the rest of the till leaves in the window. A phone
    on its side can be this wide, but not this tall. */
-@media (width > 900px) and (height >= 600px) {
+@media screen and (width > 900px) and (height >= 600px) {
   .takings { container-type: inline-size; }
 
   .sales {
