@@ -36,3 +36,39 @@ README.md names each of these gaps. They were tried, and could hurt a player.
 - Two tabs flipping at the same moment, 30 times. One flip was kept each time, and the tabs agreed.
 - Winning gold with the storage full. The page warned of it, and saved the gold once there was room.
 - The till with 27 sales, from 1280 by 800 up, in dark mode too, and the menu on a small phone.
+
+## 2027-01-09, second review, at 9163ff3
+
+This looked where the first review, above, didn't. One small bug was found, in the layout, and none in the rules or the takings. The code hasn't changed since that review, so its bug and its five questions still stand.
+
+### Bug: large text pushes the rosettes' takings out of a 1280 by 800 window
+
+**Input.** Set Chromium's font size to "Very large" (24px), and leave the zoom at 100%. Then play the ticket's case 3: on batch 1, in a window of 1280 by 800, flip 1-4, 4-5, 5-5, 3-6, 1-5, 4-4, 1-4, 6-6, 5-6 and 3-6, selling all after each.
+
+**Right answer.** The total and all three rosettes' takings are in sight without scrolling. The ticket and README.md promise that in any window of this size or larger, and make no exception for the size of the text.
+
+**What it did.** The total is in sight, but all three rosettes are below the window, from 828 to 914 pixels down. After serving, Gold is out of a 1440 by 900 window too. Scrolling the page reaches them.
+
+At "Large" (20px) it depends on the font. In DejaVu Sans, Gold drops out of sight once the game is served and the till adds "Your best". At 16px and 18px everything fits.
+
+### For the owner to decide
+
+1. **Should a result outlast a crash of the browser?** Batch 1 was served with gold, and every process of the browser was killed two seconds later. On reopening, the game and the gold were both gone. Killed after 15 seconds, it kept both. `stet doc storage` says that a killed browser can undo a minute of saves, and that isn't among README.md's four limits on saving.
+2. **Is a frozen page acceptable on a slow phone?** README.md says that the master hasn't been timed on one. With the processor slowed four times and the worker's script held up, serving a three-star game took 3.6 seconds, and then gave the right rosette. At that speed, batch 17's first hint took 1.2 seconds. No real phone was tried.
+
+### What else was tried
+
+Nothing was found in these:
+
+- The masters of 24,000 surprises from across the range of seeds, not only those that open with a word. A separate model gave each recipe three stars and just the takings for gold, and each was at least 85¢ above the chef. The page's figure matched native code's on the 80 that were compared.
+- 1,500 hints after one to four random flips, against a separate search. The 1,235 that gave a flip had the right goal, the fewest flips and a flip that leads there. The other 265 rightly said that the featured word could no longer be made.
+- About 1,100 random clicks, keys and reloads in two tabs, through the dialogs and both recipes. Nothing panicked, no result was lowered, and no given-up gold came back.
+- Going Back to a page that another tab had moved on from, and a worker's script that's missing or is the wrong file.
+- Escape, Undo, Hint and a right click during a drag, letting go outside the fryer, two fingers, and a long or cancelled touch.
+- Today's special from UTC−11 to UTC+14, and with Thai, Persian, Arabic and Japanese settings. Caps Lock, an AZERTY keyboard's shifted digits, and high contrast.
+- The word lists, which hold 5,855 different words, with every order among them.
+
+Two blemishes aren't counted as bugs:
+
+- With storage blocked the game plays on and warns, but at 1280 by 800 the warning covers most of Hint and Serve until it's dismissed.
+- On a screen 320 pixels wide, in DejaVu Sans, batch 16's four tickets overhang both edges, and clip the P of POWDER.
