@@ -1,0 +1,83 @@
+// Batches that open with a word showing.
+import test_tabs { BrowserTab, css, wait }
+import ./playing { award, cook, goals, open_muted, rosette_marks, status, till, tops }
+
+with test_tabs
+
+// This surprise opens as SIMSTR.
+const simstr = `{"surprise":100046022}`
+
+const simstr_master: List<(Int, Int)> = [
+  (3, 6), (3, 5), (1, 1), (6, 6), (1, 5), (2, 2), (2, 3), (1, 5), (2, 6), (3, 4),
+]
+
+fn watch_master(tab: BrowserTab) {
+  tab.click("Watch the master")
+  tab.click("Watch, and give up gold")
+}
+
+test "an opening word doesn't hold the master back" {
+  (pick, marks) = each(
+    (simstr, "Bronze $6.10, Silver $7.20, Gold $8.30"),
+    (`{"surprise":100367243}`, "Bronze $7.30, Silver $7.95, Gold $8.65"),
+    (`{"daily":"2027-07-29"}`, "Bronze $4.65, Silver $5.40, Gold $6.15"),
+  )
+
+  tab = open_muted(pick: pick)
+  wait(2s)
+  expect rosette_marks(tab).join(", ") == marks
+}
+
+test "both recipes name the opening words before their first flip, and have sold them" {
+  set_time_limit(120s)
+  (pick, named, sales) = each((simstr, "SIM", 1), (`{"daily":"2030-04-23"}`, "RAD and ADS", 2))
+
+  tab = open_muted(pick: pick)
+  if each(true, false) { tab.click("Watch the chef") } else { watch_master(tab) }
+  opening = status(tab)
+  expect opening.starts_with("Sell {named} first, and then sell all after each flip. Move 1 of ")
+  expect tab.count(css(".sales div")) == sales
+  tab.click("Next flip")
+  expect status(tab).starts_with("Move 2 of ")
+  tab.click("Back")
+  expect status(tab) == opening
+}
+
+test "the master shows the flips that take gold's takings" {
+  tab = open_muted(pick: simstr)
+  watch_master(tab)
+  expect tab.texts(css(".marks div")) == ["The chef takes $6.05"]
+  for (first, last) in simstr_master {
+    named = if first == last { "{first}" } else { "{first} to {last}" }
+    expect status(tab).ends_with("the master flips {named}.")
+    tab.click("Next flip")
+  }
+
+  expect status(tab) == "That's three stars and $8.30, with nothing burnt."
+}
+
+test "following them wins gold, and skipping the opening sale falls short" {
+  set_time_limit(120s)
+  tab = open_muted(pick: simstr)
+  expect tops(tab) == "SIMSTR"
+  sells_first = each(true, false)
+  if sells_first { tab.click("Sell SIM") }
+  cook(tab, simstr_master)
+  tab.click("Serve")
+  expect award(tab)
+    == if sells_first { ["Gold rosette"] } else { ["Silver rosette", "Gold needs 10¢ more."] }
+  tab.click("Close")
+  expect goals(tab).all(goal => goal.starts_with("★"))
+  expect till(tab).last() == if sells_first { "Total $8.30" } else { "Total $8.20" }
+}
+
+test "a gold that was recorded at lower takings is still a gold" {
+  special = `{"daily":"2027-07-29"}`
+  tab = open_muted(pick: special)
+  best = `{"stars":3,"cents":585,"rosette":"gold"}`
+  tab.store(:local, "records", "\{\"bests\":[[{special},{best}]],\"given_up\":[]}")
+  tab.reload()
+  tab.click("Watch the master")
+  expect tab.count(css("dialog")) == 0 and tab.texts(css(".till h2")) == ["The master's recipe"]
+  expect tab.texts(css(".marks div")) == ["The chef takes $4.60", "Your best $5.85"]
+}
