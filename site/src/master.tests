@@ -42,6 +42,16 @@ test "any surprise has a master who beats the chef" (seed: u32) {
   expect lead_of(Master(Pick.surprise(seed).batch())) > 0
 }
 
+// The word is the chef's to sell too, so it shouldn't narrow the gap. $3.75 is about the lead on
+// the specials above.
+test "the masters are as far ahead on batches that open with a word as on any others" {
+  set_time_limit(5m)
+  batches = List.filled_by(4000, seed => Pick.surprise(u32(seed)).batch())
+  opening = batches.filter(batch => not Game(copy batch).offers().is_empty())
+  leads = opening.map(batch => lead_of(Master(batch)))
+  expect leads.size == 24 and leads.sum() >= 375 * leads.size
+}
+
 // `lead_of` sells nothing before the first flip, and the master does. The first seed was generated,
 // and its master once took 10¢ more. The rest open with each short added word, and with two at
 // once.

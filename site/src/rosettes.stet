@@ -46,6 +46,12 @@ pub fn Marks.needed_for(self, rosette: Rosette) -> Int {
   }
 }
 
+// The till never asks more for a lesser rosette, even where the master only ties with the chef.
+pub proof fn marks_rise_with_rank(marks: Marks) {
+  require marks.master % 5 == 0
+  claim marks.needed_for(:bronze) <= marks.needed_for(:silver) <= marks.needed_for(:gold)
+}
+
 // The highest rosette that these takings meet, of those that can still be won.
 fn Marks.met_by(self, cents: Int) -> Rosette? {
   if cents >= @needed_for(:gold) {
