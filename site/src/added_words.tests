@@ -105,16 +105,18 @@ test "a gold that was won before them is kept, and the master is still free to w
 }
 
 // This special opens as SGOABS.
-test "the master's recipe takes just gold's takings, whenever an opening word is sold" {
+test "the master's recipe takes just gold's takings, once an opening word is sold" {
   set_time_limit(120s)
   tab = open_muted(pick: `{"daily":"2029-12-05"}`)
   expect tags(tab) == ["Sell ABS 10¢"] and tab.is_disabled("Start over")
-  if each(false, true) { tab.click("Sell ABS") }
-  cook(tab, [(1, 3), (1, 3), (5, 6), (3, 4), (2, 2), (1, 2), (3, 5), (1, 6), (3, 5), (2, 2)])
+  tab.click("Sell ABS")
+  cook(tab, [(1, 5), (2, 4), (2, 2), (5, 6), (3, 4), (1, 2), (3, 4), (3, 3), (4, 6)])
   tab.click("Serve")
   expect award(tab) == ["Gold rosette"]
   tab.click("Close")
-  expect till(tab).last() == "Total $8.95" and rosette_marks(tab)[2] == "Gold $8.95"
+  expect till(tab).last() == "Total $9.95" and rosette_marks(tab)[2] == "Gold $9.95"
   tab.click("Watch the master")
-  expect status(tab) == "Move 1 of 10: the master flips 1 to 3." and till(tab)[0] == "ABS 10¢"
+  expect till(tab)[0] == "ABS 10¢"
+  expect status(tab)
+    == "Sell ABS first, and then sell all after each flip. Move 1 of 9: the master flips 1 to 5."
 }

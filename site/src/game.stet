@@ -236,7 +236,7 @@ pub fn Game.stars(self) -> Int {
   1 + (if @has_met(:sides) { 1 } else { 0 }) + (if @has_met(:golden) { 1 } else { 0 })
 }
 
-// A cook makes these flips, and sells each word as soon as it shows.
+// Following a recipe is selling whatever shows as the batch opens, and then all after each flip.
 pub fn following(batch: Batch, recipe: [Run]) -> Game {
   claim result.batch == batch and (result.flips == recipe or result.row.is_burnt())
   claim result.flips.size <= recipe.size and result.flips == recipe[..result.flips.size]

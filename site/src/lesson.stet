@@ -96,7 +96,13 @@ task end_with_the_batch {
 }
 
 live commentary = if @showing is some(it) and @next_run is some(run) {
-  "Move {it.flips + 1} of {it.recipe.size}: the {it.cook.name} flips {run_name(run)}."
+  move = "Move {it.flips + 1} of {it.recipe.size}: the {it.cook.name} flips {run_name(run)}."
+  if it.flips == 0 and not @game.sales.is_empty() {
+    opening_words = @game.sales.map(sale => sale.word).join(" and ")
+    "Sell {opening_words} first, and then sell all after each flip. {move}"
+  } else {
+    move
+  }
 } else {
   "That's three stars and {money(@game.takings())}, with nothing burnt."
 }

@@ -10,8 +10,8 @@ pub type Master {
   pub readonly recipe: List<Run>,
   pub readonly cents: Int,
 }
-  // A player who makes these flips, and sells each word as soon as it shows, wins three stars and
-  // these takings.
+  // A player who sells whatever shows as the batch opens, and then sells all after each of these
+  // flips, wins three stars and these takings.
   claim following(@batch, @recipe).flips == @recipe
   claim following(@batch, @recipe).stars() == 3
   claim following(@batch, @recipe).takings() == @cents

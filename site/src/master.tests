@@ -6,6 +6,7 @@ import ./samples { glazed, recipe, run }
 // Plays the master's recipe as a player would, and returns how far that is above the chef.
 fn lead_of(master: Master) -> Int {
   var game = Game(copy master.batch)
+  game.sell_all()
   for next in master.recipe {
     expect game.flip(next)
     game.sell_all()
@@ -52,10 +53,8 @@ test "the masters are as far ahead on batches that open with a word as on any ot
   expect leads.size == 24 and leads.sum() >= 375 * leads.size
 }
 
-// `lead_of` sells nothing before the first flip, and the master does. The first seed was generated,
-// and its master once took 10¢ more. The rest open with each short added word, and with two at
-// once.
-test "a word that shows as the batch opens makes no difference to the master's takings" {
+// Between them, these open with each short added word, and with two at once.
+test "a player who sells the opening words first takes just what the master does" {
   set_time_limit(120s)
   batch =
     Pick.surprise(each(397_553_978, 8758, 2800, 6376, 3942, 1034, 324, 1311, 2211, 28_102)).batch()

@@ -29,7 +29,7 @@ table marks_of(deal: Deal) -> (Int, Int) {
   :glazed => (475, 1000)
   :yeasty => (545, 835)
   :treats => (535, 905)
-  :sorbet => (440, 705)
+  :sorbet => (440, 785)
 }
 
 fn Model.new(deal: Deal) -> Model {

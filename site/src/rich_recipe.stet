@@ -7,7 +7,7 @@
 import ./batch { Batch }
 import ./distances { Distances, WordSet }
 import ./prices
-import ./row { Row, Run, all_runs, golden_shade, most_flips }
+import ./row { Row, Run, all_runs, most_flips }
 import ./words
 
 const drafts_kept = 1000
@@ -17,8 +17,8 @@ const drafts_kept = 1000
 const cents_per_flip_owed = 40
 const cents_per_uneven_shade = 3
 
-// The beginning of a recipe. Its cents leave out what orders add, since every three-star recipe
-// earns that.
+// The beginning of a recipe. Its cents leave out what orders add, and the words that show as the
+// batch opens, since every three-star recipe earns those.
 data Draft {
   row: Row,
   flips: List<Run> = [],
@@ -36,7 +36,7 @@ pub fn search(batch: Batch) -> List<Run>? {
   opening_words = words.found_in(batch.start.tops())
   var kitchen = Kitchen { distances: Distances(batch.start, orders) }
   var drafts: List<Draft> = [
-    Draft { row: batch.start, unsold_orders: WordSet((1 << orders.size) - 1) },
+    Draft { row: batch.start, sold: opening_words, unsold_orders: WordSet((1 << orders.size) - 1) },
   ]
 
   var best: List<Run>? = none, best_cents = 0
@@ -45,7 +45,6 @@ pub fn search(batch: Batch) -> List<Run>? {
     for draft in drafts {
       for run in all_runs {
         next = kitchen.extended(draft, run) else continue
-        if next.has_missed(opening_words) { continue }
         if next.unsold_orders == 0 and next.row.is_golden() and next.with_tips() > best_cents {
           best = next.flips
           best_cents = next.with_tips()
@@ -83,12 +82,6 @@ fn Kitchen.extended(edit self, draft: Draft, run: Run) -> Draft? {
   }
 
   next
-}
-
-// A word that shows as the batch opens has to show again before any letter can be golden. Then the
-// recipe takes the same for a player who sells it at once, and one who only sells after each flip.
-fn Draft.has_missed(self, opening_words: [Text]) -> Bool {
-  @flips.size == golden_shade - 1 and opening_words.any(word => not @sold.has(word))
 }
 
 fn Draft.with_tips(self) -> Int {

@@ -31,16 +31,18 @@ const coin = 5
 // The takings that a batch's rosettes are measured against.
 pub data Marks { chef: Int, master: Int, is_gold_given_up: Bool = false } where chef <= master
 
+// What bronze needs, unless the master takes no more than the chef.
 pub fn bronze_mark(chef: Int) -> Int { chef + coin }
 
 pub fn Marks.needed_for(self, rosette: Rosette) -> Int {
   claim if rosette == :gold { result == @master }
+  claim if rosette == :bronze and @master >= @chef + 5 { result == @chef + 5 }
 
   // Halfway, rounded up to 5¢.
   claim if rosette == :silver { result % 5 == 0 and 0 <= 2 * result - (@chef + @master) < 10 }
 
   match rosette {
-    :bronze => bronze_mark(@chef)
+    :bronze => min(bronze_mark(@chef), @master)
     :silver => (@chef + @master).ceil_div(2 * coin) * coin
     :gold => @master
   }

@@ -17,6 +17,7 @@ test "takings win the highest rosette that they meet" {
 test "even if the master is no better than the chef, or only just" {
   level = Marks { chef: 475, master: 475 }
   expect level.met_by(470) is none and level.met_by(475) == :gold
+  expect Rosette.all.map(it => level.needed_for(it)) == [475, 475, 475]
   close = Marks { chef: 475, master: 480 }
   expect close.met_by(475) is none and close.met_by(480) == :gold
 }
