@@ -73,9 +73,11 @@ async function start() {
   return (method, params) => send(method, params, sessionId);
 }
 
-// Starts the browser, and opens the page.
-export async function openPage() {
+// Starts the browser, and opens the page. `prepare` runs there before the page's own script.
+export async function openPage(prepare = () => {}) {
   const page = new Page(await start());
+  await page.send("Page.enable");
+  await page.send("Page.addScriptToEvaluateOnNewDocument", { source: `(${prepare})()` });
   await page.send("Page.navigate", { url: `http://127.0.0.1:${server.address().port}/` });
   await page.until(() => document.querySelector(".till"));
   return page;

@@ -5,17 +5,17 @@ import ./counter { Counter }
 import ./fryer { Fryer }
 import ./help { Help, Legend }
 import ./keys
+import ./ledger
 import ./lesson { Lesson }
 import ./orders { Orders }
 import ./overlay
 import ./receipt { Receipt }
-import ./shop
 import ./sound
 import ./till { Till }
 import ./word_book { WordBook }
 
 // No button, key or task gives up a gold without the player's yes.
-claim before shop.give_up_gold() { dialog.confirm returned true }
+claim before ledger.give_up_gold(_) { dialog.confirm returned true }
 
 view Page() {
   <div class="shop light" on.keydown={keys.hear(event)}>

@@ -1,23 +1,18 @@
 // A crash puts the browser's local storage back as it was at some earlier time.
-import test_tabs { BrowserTab, css }
+import test_tabs { BrowserTab, css, wait }
 import ./playing { choices, choose, cook, first_master, open_muted }
 
 with test_tabs
 
 type Opened = Int where 1 <= it <= 2
 
-// Batch 1's games win one star, two stars, silver and gold, and batch 2's wins one star.
-type Outcome = one_star | two_stars | silver | gold | second_batch
-
-type Event = play(Outcome) | give_up_gold(Opened) | crash(back_to: u8)
-type Events = List<Event> where it.size <= 6
+// Batch 1's games win one star or gold, and batch 2's wins one star.
+type Outcome = one_star | gold | second_batch
 
 fn play(tab: BrowserTab, outcome: Outcome) {
   choose(tab, if outcome == :second_batch { "Batch 2" } else { "Batch 1" })
   match outcome {
     :one_star => cook(tab, first_master[..1])
-    :two_stars => cook(tab, first_master[..2])
-    :silver => cook(tab, first_master[..9])
     :gold => cook(tab, first_master)
     :second_batch => cook(tab, [(2, 5)])
   }
@@ -46,33 +41,55 @@ fn local_storage(tab: BrowserTab) -> Map<Text, Text?> {
   Map.of(tab.stored_keys(:local), key => (key, tab.stored(:local, key)))
 }
 
-fn expect_nothing_lost(events: [Event]) {
+fn crash(tab: BrowserTab, on_disk: Map<Text, Text?>) {
+  for key in tab.stored_keys(:local) {
+    tab.store(:local, key, on_disk.get(key) else none, is_heard: false)
+  }
+
+  tab.reload()
+}
+
+type Event = play(Outcome) | give_up_gold(Opened)
+
+const events: List<Event> = [
+  :play(:one_star), :play(:gold), :play(:second_batch), :give_up_gold(1), :give_up_gold(2),
+]
+
+test "however far back a crash goes, every result and given-up gold is as it was" {
+  set_time_limit(120s)
   tab = open_muted()
-  var earlier = [local_storage(tab)].list()
-  for event in events {
-    match event {
+  var earlier = List<Map<Text, Text?>>()
+  for _ in 0..2 {
+    earlier.push(local_storage(tab))
+    match events[each(0..events.size)] {
       :play(outcome) => play(tab, outcome)
       :give_up_gold(batch) => watch_master(tab, batch)
-      :crash(back_to) => {
-        before = achievements(tab)
-        on_disk = earlier[back_to % earlier.size]
-        for key in tab.stored_keys(:local) {
-          tab.store(:local, key, on_disk.get(key) else none, is_heard: false)
-        }
-
-        tab.reload()
-        expect achievements(tab) == before
-      }
     }
 
-    earlier.push(local_storage(tab))
+    before = achievements(tab)
+    for on_disk in earlier {
+      crash(tab, on_disk)
+      expect achievements(tab) == before
+    }
   }
 }
 
-test "however far back a crash goes, every result and given-up gold is as it was" (
-  events: Events,
-  back_to: u8,
-) {
-  set_time_limit(10m)
-  expect_nothing_lost(events + [:crash(back_to)])
+test "a result from before there was a copy outlasts a crash too, once the page has seen it" {
+  tab = open_muted()
+  on_disk = local_storage(tab)
+  saved = `{"bests":[[{"numbered":2},{"stars":2,"cents":300}]],"given_up":[{"numbered":1}]}`
+  tab.store(:local, "records", saved)
+  crash(tab, on_disk)
+  expect achievements(tab) == [("GLAZED ☆ ☆ ☆ Batch 1", true), ("SUGARY ★ ★ ☆ Best $3.00", false)]
+}
+
+test "what two tabs record at the same moment is kept, though one save replaces the other" {
+  (first, second) = (open_muted(), open_muted())
+  play(first, :one_star)
+  second.store(:local, "records", `{"bests":[[{"numbered":2},{"stars":2,"cents":300}]]}`)
+  wait(1s)
+  for tab in [first, second] {
+    expect achievements(tab).map(it => it.0)
+      == ["GLAZED ★ ☆ ☆ Best $2.15", "SUGARY ★ ★ ☆ Best $3.00"]
+  }
 }

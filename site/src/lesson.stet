@@ -4,6 +4,7 @@ import icons { Icon }
 import widgets/dialog
 import ./coach { run_name }
 import ./game { following }
+import ./ledger
 import ./paddle
 import ./prices { money }
 import ./row { Run }
@@ -38,7 +39,7 @@ pub action watch_master() {
   if not shop.is_up_to_date() { return }
   if not shop.has_won_gold() {
     if not await ask_to_give_up_gold() or not shop.is_up_to_date() { return }
-    shop.give_up_gold()
+    ledger.give_up_gold(shop.pick)
   }
 
   shop.record_game()

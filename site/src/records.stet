@@ -81,13 +81,46 @@ pub fn Records.add(edit self, pick: Pick, score: Best) {
       and rank(@best(other).rosette) >= rank((old self).best(other).rosette)
   }
 
-  before = @best(pick)
   rosette = if @given_up.has(pick) { without_gold(score.rosette) } else { score.rosette }
+  @raise(pick, Best { ..score, rosette })
+}
+
+fn Records.raise(edit self, pick: Pick, score: Best) {
+  before = @best(pick)
   @bests[pick] = Best {
     stars: max(before.stars, score.stars),
     cents: max(before.cents, score.cents),
-    rosette: if rank(rosette) > rank(before.rosette) { rosette } else { before.rosette },
+    rosette: if rank(score.rosette) > rank(before.rosette) {
+      score.rosette
+    } else {
+      before.rosette
+    },
   }
+}
+
+// Takes in what another copy of the records has.
+pub fn Records.merge(edit self, other: Records) {
+  // Nothing that's in either is lost or lowered, and nothing is made up.
+  claim every pick: Pick {
+    if other.bests.get(pick) is some(theirs) {
+      is_better_of(@best(pick), (old self).best(pick), theirs)
+    } else {
+      @best(pick) == (old self).best(pick)
+    }
+  }
+
+  claim every pick: Pick {
+    @given_up.has(pick) == ((old @given_up).has(pick) or other.given_up.has(pick))
+  }
+
+  for pick, theirs in other.bests { @raise(pick, theirs) }
+  for pick in other.given_up { _ = @given_up.add(pick) }
+}
+
+spec fn is_better_of(best: Best, a: Best, b: Best) -> Bool {
+  best.stars == max(a.stars, b.stars)
+    and best.cents == max(a.cents, b.cents)
+    and rank(best.rosette) == max(rank(a.rosette), rank(b.rosette))
 }
 
 // A gold that's already on record is kept.

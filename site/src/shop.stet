@@ -3,10 +3,11 @@ import storage
 import worker
 import ./game { Game, Sale, chef_takings }
 import ./hints { Hint, hint_for }
+import ./ledger
 import ./master { Master }
 import ./menu { Pick }
 import ./overlay
-import ./records { Best, Records, score_of }
+import ./records { Best, score_of }
 import ./rosettes { Marks }
 import ./row { Run }
 import ./session { Session, Step }
@@ -14,9 +15,8 @@ import ./sound
 import ./tumble
 
 live saved = storage.slot("session", Session {}, on.outside_change: follow_other_tab())
-live saved_records = storage.slot("records", Records {})
 
-pub live bests = @saved_records.value
+pub live bests = ledger.all
 
 pub live pick = @saved.value.pick
 pub live batch = @pick.batch()
@@ -141,7 +141,7 @@ fn score_now() -> Best? { score_of(@pick, @game, marks_now()) }
 // another tab may have won or given up the gold without this one hearing.
 fn marks_now() -> Marks? {
   if @game.as_served().stars() == 3 { _ = need_master() }
-  @saved_records.read_again()
+  ledger.read_again()
   @marks
 }
 
@@ -149,14 +149,8 @@ pub fn has_won_gold() -> Bool {
   marks_now()?.won_by(@game) == :gold or @bests.best(@pick).rosette == :gold
 }
 
-pub fn give_up_gold() {
-  watched = @pick
-  @saved_records.change(it => it.give_up_gold(watched))
-}
-
 fn record(played: Pick, score: Best?) {
-  earned = score else return
-  @saved_records.change(it => it.add(played, earned))
+  if score is some(earned) { ledger.record(played, earned) }
 }
 
 pub fn draw_surprise() -> Pick { :surprise(u32(Random.below(1_000_000_000))) }
