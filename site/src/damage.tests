@@ -1,6 +1,9 @@
 // Saved results that can't all be read.
+import json
 import test_tabs { BrowserTab, css, open_blank_tab }
 import ./playing { choices, choose, cook, first_master, open_muted }
+import ./records { Best, Records }
+import ./rosettes { Rosette }
 
 with test_tabs
 
@@ -78,4 +81,60 @@ test "the warning outlasts a reload, and giving up a gold, which isn't a result"
   expect summary(tab).1
   tab.reload()
   expect summary(tab).1 and tab.count(css(".till .given-up")) == 1
+}
+
+// The last three leave a text that isn't JSON.
+type Fault = no_such_batch | wrong_value | wrong_shape | null | stray_byte | lost_start | lost_end
+
+fn damaged(entry: Str, fault: Fault) -> Text {
+  match fault {
+    :no_such_batch => entry.replace(`"numbered":`, `"numbered":10`)
+    :wrong_value => entry.replace(`"stars":`, `"stars":1`).replace(`"numbered":1`, `"daily":1`)
+    :wrong_shape => `"{}"`
+    :null => "null"
+    :stray_byte => entry.replace("}", "?}")
+    :lost_start => entry[3..]
+    :lost_end => entry[..entry.size - 3]
+  }
+}
+
+data Result { stars: Earned, cents: u16, rosette: Rosette?, fault: Fault? }
+type Earned = Int where 1 <= it <= 3
+type Results = List<Result> where it.size <= 6
+type GivenUp = List<Fault?> where it.size <= 4
+
+// The results are for batches 2 and up, and the given-up golds for batches 10 and up.
+test "whichever entries are damaged, and however, just those are ignored" (
+  results: Results,
+  given_up: GivenUp,
+  is_cut_short: Bool,
+) {
+  set_time_limit(120s)
+  var sound = Records {}, bests = List<Text>(), golds = List<Text>()
+  for i, Result { stars, cents, rosette, fault } in results {
+    best = Best { stars, cents, rosette }
+    entry = "[\{\"numbered\":{i + 2}},{json.encode(best)}]"
+    bests.push(fault.map(it => damaged(entry, it)) else entry)
+    if fault is none { sound.bests[:numbered(i + 2)] = best }
+  }
+
+  for i, fault in given_up {
+    entry = "\{\"numbered\":{i + 10}}"
+    golds.push(fault.map(it => damaged(entry, it)) else entry)
+    if fault is none { _ = sound.given_up.add(:numbered(i + 10)) }
+  }
+
+  // What's cut short was batch 18, and mustn't be taken for batch 1.
+  if is_cut_short { golds.push(`{"numbered":1`) }
+  ending = if is_cut_short { "" } else { "]}" }
+  tab = open_with_records("\{\"bests\":[{bests.join(",")}],\"given_up\":[{golds.join(",")}{ending}")
+
+  (tally, warns) = summary(tab)
+  expect tally.starts_with("{sound.bests.values().sum(it => it.stars)} of 54 stars")
+  expect warns == (sound.bests.size < bests.size or sound.given_up.size < golds.size)
+
+  cook(tab, first_master[..1])
+  tab.click("Start over")
+  sound.bests[:numbered(1)] = Best { stars: 1, cents: 215 }
+  expect json.try_decode<Records>(tab.stored(:local, "records") else "") == sound
 }
