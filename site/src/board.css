@@ -1,3 +1,4 @@
+.unreadable { margin: 10px 0 0; color: #b3260c; font-weight: 700; text-align: center; }
 .specials { display: grid; grid-template-columns: 1fr 1fr; gap: 8px; margin-top: 10px; }
 .shift { display: grid; grid-template-columns: repeat(6, minmax(0, 1fr)); gap: 6px; }
 

@@ -1,6 +1,7 @@
 // The menu board, where a batch is chosen.
 import locale
 import ./badge { Badge }
+import ./ledger
 import ./menu { Pick, Shift, batch_count, featured_word }
 import ./overlay { Card }
 import ./prices { money }
@@ -12,6 +13,7 @@ pub view Board() {
   var today = locale.local_date(Clock.now())
 
   <Card title="Menu">
+    if ledger.has_unreadable { <p class="unreadable">"Some saved results couldn't be read."</p> }
     <div class="specials">
       if @today is some(date) {
         <Choice pick={:daily(date)} label="Today's special" detail="{date}"/>

@@ -138,3 +138,28 @@ test "whichever entries are damaged, and however, just those are ignored" (
   sound.bests[:numbered(1)] = Best { stars: 1, cents: 215 }
   expect json.try_decode<Records>(tab.stored(:local, "records") else "") == sound
 }
+
+test "a result that's damaged in one of its two places is taken from the other, with a warning" {
+  sound = one_damaged.replace(`"stars":4`, `"stars":1`)
+  tab = open_with_records(sound)
+  if each(true, false) {
+    tab.store(:local, "records", each(one_damaged, `{"bes`))
+  } else {
+    tab.store_file("records", each(one_damaged, `{"bes`).bytes)
+  }
+
+  tab.reload()
+  expect summary(tab) == ("6 of 54 stars, 1 gold, 0 silver, 0 bronze", true)
+  cook(tab, first_master[..1])
+  tab.click("Start over")
+  tab.reload()
+  expect summary(tab) == ("7 of 54 stars, 1 gold, 0 silver, 0 bronze", false)
+}
+
+test "a crash costs no more for a damaged entry in the copy" {
+  tab = open_muted()
+  tab.store_file("records", one_damaged.bytes)
+  tab.reload()
+  expect summary(tab) == ("5 of 54 stars, 1 gold, 0 silver, 0 bronze", true)
+  expect tab.count(css(".till .given-up")) == 1
+}

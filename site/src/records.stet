@@ -85,7 +85,8 @@ pub fn Records.add(edit self, pick: Pick, score: Best) {
   @raise(pick, Best { ..score, rosette })
 }
 
-fn Records.raise(edit self, pick: Pick, score: Best) {
+// Keeps the better of each part, whether or not the batch's gold has been given up.
+pub fn Records.raise(edit self, pick: Pick, score: Best) {
   before = @best(pick)
   @bests[pick] = Best {
     stars: max(before.stars, score.stars),

@@ -1,0 +1,46 @@
+const bests = `"bests":[[{"numbered":2},{"stars":3,"cents":940,"rosette":"gold"}],`
+  + `[{"daily":"2027-07-29"},{"stars":2,"cents":300}]]`
+
+const golds = `"given_up":[{"numbered":18},{"surprise":8}]`
+
+fn whole() -> Records {
+  json.try_decode<Records>("\{{bests},{golds}}") else panic("it's sound")
+}
+
+fn entry_count(text: Str) -> Int {
+  read(text).map(it => it.bests.size + it.given_up.size) else 0
+}
+
+test "a text that's cut short gives just the entries that it has in full" {
+  text = "\{{bests},{golds}}"
+  ends = [`"gold"}]`, "300}]", "18}", ":8}"].map(it => {
+    (text.find_bytes(it) else panic("it's there")) + it.size
+  })
+
+  for size in 0..text.size {
+    expect entry_count(text[..size]) == ends.count(end => end <= size)
+    var merged = whole()
+    merged.merge(read(text[..size]) else continue)
+    expect merged == whole()
+  }
+}
+
+test "a list that's no longer a list doesn't cost the other, in either order" {
+  expect read("\{{golds},\"bests\":7}") == Records { given_up: whole().given_up }
+  expect read("\{\"given_up\":7,{bests}}") == Records { bests: whole().bests }
+}
+
+test "a damaged result isn't taken for a given-up gold, nor two of those for a result" {
+  expect read("\{{golds},\"bests\":[[\{\"numbered\":4},\{\"stars\":4}]]}")
+    == Records { given_up: whole().given_up }
+}
+
+test "a batch that's listed twice keeps the better of each" {
+  twice =
+    `{"bests":[[{"numbered":1},{"stars":3,"cents":5}],[{"numbered":1},{"stars":1,"cents":9}]]}`
+  expect read(twice)?.best(:numbered(1)) == Best { stars: 3, cents: 9 }
+}
+
+test "no text makes it panic, or hides the entries after it" (noise: Text) {
+  expect read("?{noise}{bests}")?.bests == whole().bests
+}
