@@ -30,6 +30,7 @@ const server = createServer((request, response) => {
 });
 
 await once(server.listen(0, "127.0.0.1").unref(), "listening");
+const origin = `http://127.0.0.1:${server.address().port}`;
 
 // Every browser that a script starts has this profile, and so finds what the last one saved.
 const profile = mkdtempSync(join(tmpdir(), "doughnuts-"));
@@ -78,8 +79,7 @@ export async function openPage(prepare = () => {}) {
   const page = new Page(await start());
   await page.send("Page.enable");
   await page.send("Page.addScriptToEvaluateOnNewDocument", { source: `(${prepare})()` });
-  await page.send("Page.navigate", { url: `http://127.0.0.1:${server.address().port}/` });
-  await page.until(() => document.querySelector(".till"));
+  await page.load();
   return page;
 }
 
@@ -88,6 +88,21 @@ export const richGame = [[1, 4], [4, 5], [5, 5], [3, 6], [1, 5], [4, 4], [1, 4],
 
 class Page {
   constructor(send) { this.send = send; }
+
+  async load() {
+    await this.send("Page.navigate", { url: origin });
+    await this.until(() => document.querySelector(".till"));
+  }
+
+  // Erases all that's saved, and opens the page on this batch, with these records if any.
+  async startAfresh(pick, records = {}) {
+    await this.send("Page.navigate", { url: `${origin}/icon.svg` });
+    await this.until(() => location.pathname === "/icon.svg");
+    await this.send("Storage.clearDataForOrigin", { origin, storageTypes: "all" });
+    const saved = { session: JSON.stringify({ pick }), records: JSON.stringify(records) };
+    await this.run(saved => { Object.assign(localStorage, saved); }, saved);
+    await this.load();
+  }
 
   // Calls a function in the page, and lets the page draw what that changed.
   async run(code, ...args) {
@@ -109,6 +124,28 @@ class Page {
     }
 
     throw Error(`the page never met ${condition} ${args}`);
+  }
+
+  // Sets the window's size, and the size of text that's chosen in the browser's settings.
+  async resize(width, height, textSize) {
+    await this.send("Emulation.setDeviceMetricsOverride", { width, height, deviceScaleFactor: 1, mobile: false });
+    await this.send("Page.setFontSizes", { fontSizes: { standard: textSize } });
+    await this.until(size => getComputedStyle(document.documentElement).fontSize === `${size}px`, textSize);
+  }
+
+  // The text of each match that's wholly in the window, and isn't covered or scrolled out of a box.
+  inSight(selector) {
+    return this.run(selector => {
+      for (const animation of document.getAnimations()) {
+        if (animation.effect.getTiming().iterations === 1) animation.finish();
+      }
+
+      return [...document.querySelectorAll(selector)].filter(element => {
+        const { left, right, top, bottom } = element.getBoundingClientRect();
+        const corners = [[left + 1, top + 1], [right - 1, bottom - 1]];
+        return corners.every(corner => element.contains(document.elementFromPoint(...corner)));
+      }).map(element => element.innerText.replace(/\s+/g, " "));
+    }, selector);
   }
 
   click(label) {

@@ -1,0 +1,41 @@
+#!/usr/bin/env node
+// What stays in sight when the browser's text is enlarged.
+import { equal } from "node:assert/strict";
+import { killBrowser, openPage, richGame } from "./chromium.mjs";
+
+const page = await openPage();
+
+async function expectFiguresInSight(width, height, textSize) {
+  await page.resize(width, height, textSize);
+  await page.run(() => scrollTo(0, 0));
+  const figures = await page.inSight(".till .total, .till .rosettes div");
+  equal(figures.length, 4, `only [${figures}] are in sight at ${width} by ${height}, with ${textSize}px text`);
+}
+
+async function expectSalesReadable(count) {
+  const read = new Set();
+  for (let line = 0; line < count; line++) {
+    await page.run(line => document.querySelectorAll(".sales div")[line].scrollIntoView({ block: "nearest" }), line);
+    for (const sale of await page.inSight(".sales div")) read.add(sale);
+  }
+
+  equal(read.size, count);
+}
+
+async function expectRichGameReadable() {
+  await page.cook(richGame);
+  await page.click("Serve");
+  await page.click("Back to the fryer");
+  for (const textSize of [20, 24]) {
+    await expectFiguresInSight(1280, 800, textSize);
+    await expectSalesReadable(22);
+  }
+}
+
+await expectRichGameReadable();
+
+await page.startAfresh({ numbered: 1 });
+await page.giveUpGold();
+await expectRichGameReadable();
+
+await killBrowser();
