@@ -38,4 +38,20 @@ await page.startAfresh({ numbered: 1 });
 await page.giveUpGold();
 await expectRichGameReadable();
 
+// The fullest till has a long title, 27 sales, a best result and a given-up gold. Taller windows
+// give the sales more room, so they're tried too.
+const special = { daily: "2027-01-12" };
+await page.startAfresh(special, { bests: [[special, { stars: 1, cents: 150 }]] });
+await page.click("Watch the master");
+await page.click("Watch, and give up gold");
+for (let flip = 0; flip < 10; flip++) await page.click("Next flip");
+for (let textSize = 9; textSize <= 24; textSize++) {
+  for (const [width, height] of [[1280, 800], [2560, 800], [1280, 850], [1440, 900], [1920, 1080], [1280, 1400]]) {
+    await expectFiguresInSight(width, height, textSize);
+  }
+
+  await page.resize(1280, 800, textSize);
+  await expectSalesReadable(27);
+}
+
 await killBrowser();
