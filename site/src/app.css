@@ -52,7 +52,8 @@ nav button:hover { background: #0003; }
 
 main {
   display: grid;
-  grid-template-columns: minmax(0, 1fr) 290px;
+  /* The till widens with the text, so that its lines don't wrap. */
+  grid-template-columns: minmax(0, 1fr) clamp(290px, 18.125rem, 35vw);
   align-items: start;
   gap: 24px;
   max-width: var(--shop-width);
@@ -63,6 +64,12 @@ main {
 .kitchen, .wall { display: grid; grid-template-columns: minmax(0, 1fr); gap: 14px; }
 
 .kitchen { container-type: inline-size; }
+
+/* Only enlarged text makes a window this tall in pixels and this short in lines. The till's figures
+   then need the legend's room. */
+@media screen and (width > 900px) and (height >= 600px) and (height < 37.5em) {
+  .wall > :global(.legend) { order: 1; }
+}
 
 @media (max-width: 900px) {
   main { grid-template-columns: minmax(0, 1fr); gap: 14px; padding-inline: 6px; }

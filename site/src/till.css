@@ -35,7 +35,8 @@ h2 { margin: 0; font-family: var(--font-heading); font-size: 1.35rem; font-style
     /* A reversed column stays scrolled to its end, where the newest sale is. */
     display: flex;
     flex-direction: column-reverse;
-    max-height: max(4.5lh, 100dvh - 41.5rem);
+    /* The awning and the legend don't shrink with small text. */
+    max-height: max(4.5lh, 100dvh - max(41.5rem, 600px));
     overflow: hidden auto;
     /* The scroll bar goes in the paper's margin, so that the prices stay in line with the total. */
     margin-inline: -4px -14px;
