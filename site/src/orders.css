@@ -1,11 +1,15 @@
 .rail {
   position: relative;
   display: flex;
+  /* Enlarged text may need a second row. */
+  flex-wrap: wrap;
   align-items: flex-start;
   justify-content: center;
-  gap: clamp(5px, 1.6cqw, 18px);
+  gap: 12px clamp(5px, 1.6cqw, 18px);
   margin: 0;
-  padding: 4px 0 0;
+  padding: 4px 2px 0;
+  /* A stamp starts out three times its size. */
+  overflow-x: clip;
   list-style: none;
 }
 
@@ -59,3 +63,12 @@ strong { font-size: clamp(0.95rem, 3.4cqw, 1.6rem); font-weight: 800; letter-spa
 }
 
 @keyframes stamp { from { scale: 3; opacity: 0; } }
+
+/* Four tickets have to fit a phone that's 320 pixels wide. */
+@container (width < 22.5rem) {
+  .rail { column-gap: 3px; }
+  .ticket { padding-inline: 4px; }
+  strong { letter-spacing: 0.02em; }
+  .featured strong { font-size: 1.1rem; }
+  .stamp { right: 0; }
+}
