@@ -13,7 +13,9 @@ pub view Board() {
   var today = locale.local_date(Clock.now())
 
   <Card title="Menu">
-    if ledger.has_unreadable { <p class="unreadable">"Some saved results couldn't be read."</p> }
+    if ledger.has_unreadable {
+      <p class="unreadable">"Some saved results couldn't be read."</p>
+    }
     <div class="specials">
       if @today is some(date) {
         <Choice pick={:daily(date)} label="Today's special" detail="{date}"/>

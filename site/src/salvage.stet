@@ -13,8 +13,8 @@ pub fn read(text: Str) -> Records? {
 // The text may no longer be JSON, so each entry is found by its own brackets. A result is written
 // as [{pick},{best}], and a given-up gold as a {pick} in the list that's named "given_up".
 fn entries_in(text: Str) -> Records? {
-  (before, after) = text.cut_text(`"given_up"`)
-  (golds, later) = (after else "").cut_text(`"bests"`)
+  (before, after) = text.cut_text("given_up")
+  (golds, later) = (after else "").cut_text("bests")
   var found = Records {}
   for entry in innermost(before + (later else ""), '[', ']') {
     if json.try_decode<(Pick, Best)>(entry) is some((pick, best)) { found.raise(pick, best) }

@@ -41,6 +41,15 @@ test "a batch that's listed twice keeps the better of each" {
   expect read(twice)?.best(:numbered(1)) == Best { stars: 3, cents: 9 }
 }
 
+test "a list is still found when its name has lost a quote" {
+  expect read("?\"given_up{bests}")?.bests == whole().bests
+  expect read("\{{bests},{golds[1..]}}") == whole()
+}
+
 test "no text makes it panic, or hides the entries after it" (noise: Text) {
-  expect read("?{noise}{bests}")?.bests == whole().bests
+  // The noise may hold entries of its own.
+  found = read("?{noise}{bests}") else Records {}
+  var merged = copy found
+  merged.merge(Records { bests: whole().bests })
+  expect merged == found
 }
