@@ -55,6 +55,14 @@ test "a flip that's made while another is in the air isn't lost" {
   expect tab.count(css(".in-air")) == 0 and tops(tab) == "GLAMBD"
 }
 
+test "with reduced motion, a flip lands at once, with its undersides browned" {
+  tab = open_tab("/")
+  tab.set_reduced_motion(true)
+  flip(tab, 1, 4)
+  expect tab.count(css(".in-air")) == 0 and tops(tab) == "GLAZED"
+  expect tab.count(css(".channel .under .shade-1")) == 6
+}
+
 test "a newcomer is shown the first drag, until it's made" {
   tab = open_tab("/")
   expect tab.texts(css(".nudge text")) == ["Drag across these 4"]

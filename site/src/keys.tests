@@ -19,6 +19,18 @@ test "a batch can be played from the keyboard" {
   expect tops(tab) == "BSRTED"
 }
 
+test "a first game is typed, and served for two stars and $2.90" {
+  tab = open_tab("/")
+  type_keys(tab, "1 4")
+  expect tops(tab) == "GLAZED"
+  type_keys(tab, "s 4 5")
+  expect tops(tab) == "GLAMBD"
+  tab.click("Serve")
+  expect tab.texts(css("dialog h2")) == ["Nicely fried"]
+  expect tab.name_of(css(".verdict .stars")) == "2 of 3 stars"
+  expect tab.texts(css(".sums div"))[2] == "Your total $2.90"
+}
+
 test "a key that's held down counts once" {
   tab = open_tab("/")
   tab.key_down("1")

@@ -1,5 +1,5 @@
 import test_tabs { BrowserTab, css, open_tab }
-import ./playing { flip, tops }
+import ./playing { flip, status, tops }
 
 with test_tabs
 
@@ -65,6 +65,19 @@ test "a drag flips the run that it crosses, whichever end was chosen before it" 
   }
 }
 
+test "a drag that comes back to its start flips nothing, and chooses that end afresh" {
+  tab = open_tab("/")
+  tab.click("Doughnut 6")
+  press_on(tab, 1)
+  point(tab, 2)
+  point(tab, 1)
+  tab.pointer_up()
+  expect tops(tab) == "BSRTED" and tab.is_visible("0 flips, of 10 at most")
+  expect status(tab) == "Pick the other end, or this one again to flip it alone."
+  tab.click("Doughnut 4")
+  expect tops(tab) == "GLAZED" and tab.is_visible("1 flip, of 10 at most")
+}
+
 test "a drag that runs off the side takes in the last doughnut" {
   tab = open_tab("/")
   press_on(tab, 5)
@@ -111,4 +124,14 @@ test "the preview warns of a flip that would burn something" {
   expect tab.count(css(".preview.burns")) == 1
   tab.hover("Doughnut 6")
   expect tab.count(css(".preview")) == 1 and tab.count(css(".preview.burns")) == 0
+}
+
+test "the advice says whether a drag would burn something, or else what it would make" {
+  tab = open_tab("/")
+  for _ in 0..5 { flip(tab, 1, 5) }
+  press_on(tab, 1)
+  point(tab, 5)
+  expect status(tab) == "Flipping 1 to 5 would burn something."
+  point(tab, 6)
+  expect status(tab) == "Flipping 1 to 6 makes OBSRTE."
 }

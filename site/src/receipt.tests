@@ -29,6 +29,17 @@ test "the recipe earns three stars, and leads on to the next batch" {
   expect tops(tab) == "SESPEY" and tab.is_visible("Batch 2") and heading(tab) == []
 }
 
+test "Next batch leads from batch 17 to batch 18, and from a special to a surprise" {
+  (saved, next) =
+    each((`{"numbered":17}`, "Batch 18"), (`{"daily":"2027-03-01"}`, "Surprise batch"))
+  pick = json.try_decode<Pick>(saved) else panic("that's a pick")
+  tab = open_muted(pick: saved)
+  cook(tab, pick.batch().recipe.map(run => (run.first + 1, run.last + 1)))
+  tab.click("Serve")
+  tab.click("Next batch")
+  expect tab.texts(css(".till h2")) == [next]
+}
+
 test "serving sells what's still showing, and says how to earn the other stars" {
   tab = open_tab("/")
   expect tab.is_disabled("Serve")

@@ -46,6 +46,18 @@ test "declining changes nothing, and keys don't reach the batch from the questio
   expect tab.stored(:local, "session") == session and tab.stored(:local, "records") is none
 }
 
+test "the question says what watching costs, or that the gold has already been given up" {
+  tab = open_muted()
+  tab.click("Watch the master")
+  expect tab.texts(css("dialog p"))
+    == ["Watching gives up this batch's gold for good. Its games will then win silver at most."]
+  tab.click(agree)
+  tab.click("Return to my batch")
+  tab.click("Watch the master")
+  expect tab.texts(css("dialog p"))
+    == ["You've already given up this batch's gold, so its games win silver at most."]
+}
+
 test "agreeing shows the recipe, records the player's game, and keeps it open" {
   tab = open_muted()
   flip(tab, 1, 4)

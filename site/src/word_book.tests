@@ -46,6 +46,16 @@ test "one list may be empty" {
   expect near(tab) == "One flip away MART ART MAR MAT Two flips away No word is two flips away."
 }
 
+test "Words says so when no word is one flip away, and still lists those two away" {
+  tab = open_muted()
+  flip(tab, 1, 2)
+  flip(tab, 6, 6)
+  expect tops(tab) == "AZRTEO"
+  expect near(tab)
+    == "One flip away No word is one flip away. "
+      + "Two flips away GLAZE GAZE LATE LAZE ART ATE BAR BAT BED EGO LED TOM"
+}
+
 test "no word is within reach of a burnt row" {
   tab = open_muted()
   cook(tab, List.filled(6, (6, 6)))
