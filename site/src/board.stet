@@ -33,11 +33,11 @@ pub view Board() {
         }
       </div>
     }
-    <p class="tally">"{shop.bests.numbered_stars()} of {3 * batch_count} stars"</p>
+    <p class="tally">"{ledger.records.numbered_stars()} of {3 * batch_count} stars"</p>
     <ul class="rosette-tally" aria-label="Rosettes">
       for rosette in Rosette.all.reversed() {
         <li>
-          <Badge rosette={rosette}>"{shop.bests.numbered_with(rosette)} {rosette.name}"</Badge>
+          <Badge rosette={rosette}>"{ledger.records.numbered_with(rosette)} {rosette.name}"</Badge>
         </li>
       }
     </ul>
@@ -45,7 +45,7 @@ pub view Board() {
 }
 
 view Choice(pick: Pick, label: Str, detail: Str) {
-  best = shop.bests.best(pick)
+  best = ledger.records.best(pick)
   takings = if best.stars > 0 { ", best {money(best.cents)}" } else { "" }
   won = if best.rosette is some(rosette) { ", {rosette.name} rosette" } else { "" }
 

@@ -83,6 +83,24 @@ test "the warning outlasts a reload, and giving up a gold, which isn't a result"
   expect summary(tab).1 and tab.count(css(".till .given-up")) == 1
 }
 
+test "an open menu warns as soon as the saved text is damaged, and stops if it's put right" {
+  sound = one_damaged.replace(impossible, "")
+  tab = open_with_records(sound)
+  tab.click("Menu")
+  tab.store(:local, "records", each(one_damaged, `{"bes`))
+  expect tab.is_visible(warning)
+  tab.store(:local, "records", sound)
+  expect not tab.is_visible(warning)
+}
+
+test "the warning outlasts a result that couldn't be saved over the damaged text" {
+  tab = open_with_records(one_damaged)
+  tab.set_storage_full(true)
+  cook(tab, first_master[..1])
+  tab.click("Start over")
+  expect summary(tab) == ("6 of 54 stars, 1 gold, 0 silver, 0 bronze", true)
+}
+
 // The last three leave a text that isn't JSON.
 type Fault = no_such_batch | wrong_value | wrong_shape | null | stray_byte | lost_start | lost_end
 

@@ -1,6 +1,7 @@
 // The fryer: the channel of oil, and a numbered knob under each doughnut.
 import ./channel { Channel, Nudge }
 import ./layout
+import ./ledger
 import ./lesson
 import ./paddle
 import ./row { Doughnut, Face, Place }
@@ -11,7 +12,7 @@ live is_usable = shop.can_flip and not lesson.is_on
 
 live is_newcomer = shop.pick == :numbered(1)
   and not shop.has_begun
-  and shop.bests.numbered_stars() == 0
+  and ledger.records.numbered_stars() == 0
   and not lesson.is_on
 
 // The chef or a hint may hold the paddle under a run, to show what it would do.

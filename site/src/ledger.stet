@@ -1,45 +1,28 @@
-// Where the results and the given-up golds are saved. Local storage can be read at once, and older
-// versions of the page use it, but a crash can undo a minute of it. So they're copied to a file
-// too.
-import json
+// Keeps the records, which are the best results and the given-up golds. They're in local storage,
+// which can be read at once, and in a backup, which is slower but outlasts a crash.
 import storage
+import ./backup
 import ./menu { Pick }
 import ./records { Best, Records }
 import ./rosettes { without_gold }
-import ./salvage
+import ./salvage { Reading }
 
 const key = "records"
 
-live saved = storage.slot(key, Records {}, from_text: salvage.read)
+live saved = storage.slot(key, Records {}, from_text: salvage.records_in)
 
-pub live all = @saved.value
+pub live records = @saved.value
 
+// Takes in whatever another tab has saved without this one hearing.
 pub fn read_again() { @saved.read_again() }
-
-// This reads the same text as a whole, so any damage makes it unreadable.
-live whole = storage.slot(key, Records {})
-
-// Any save mends the text, but the player is told of the damage until their next result.
-live was_damaged = storage.slot("records.was_damaged", false)
-
-pub live has_unreadable = @whole.is_unreadable or @was_damaged.value
-
-fn save(make_change: pure fn(edit Records)) {
-  @whole.read_again()
-  if @whole.is_unreadable { @was_damaged.set(true) }
-  @saved.change(make_change)
-}
-
-// This is false for a moment after the page opens.
-var has_read_copy = false
 
 pub action record(played: Pick, earned: Best) {
   overlap if running
 
-  // Gold waits for the copy, which may say that it was given up just before a crash.
-  if not @has_read_copy {
+  // Gold waits for the backup, which may say that it was given up just before a crash.
+  if @is_awaiting_backup {
     save(it => it.add(played, Best { ..earned, rosette: without_gold(earned.rosette) }))
-    await until @has_read_copy
+    await until not @is_awaiting_backup
   }
 
   save(it => it.add(played, earned))
@@ -48,30 +31,47 @@ pub action record(played: Pick, earned: Best) {
 
 pub fn give_up_gold(watched: Pick) { save(it => it.give_up_gold(watched)) }
 
-// Each takes what the other lacks, so what comes back after a crash lowers nothing that has been
-// recorded since. A slot in the area :unsent would only bring back a whole value.
-task keep_copy {
-  restart on @saved.value
-
-  found = await read_copy()
-  @has_read_copy = true
-  text = found else return
-  as_written = json.try_decode<Records>(text)
-  if as_written is none { @was_damaged.set(true) }
-  kept = salvage.read(text) else Records {}
-  @saved.read_again()
-  var merged = copy @saved.value
-  merged.merge(kept)
-  if merged != @saved.value { save(it => it.merge(kept)) }
-  if as_written == merged { return }
-  _ = await Storage.set_file(key, Files.from_bytes(key, "application/json", json.encode(merged)))
+// A save leaves out any entries that were damaged, so the damage is remembered first.
+fn save(make_change: pure fn(edit Records)) {
+  if holds_damaged_text() { @was_damaged.set(true) }
+  @saved.change(make_change)
+  @is_damaged = holds_damaged_text()
 }
 
-// This is none if the browser won't say what's there, and then it mustn't be replaced.
-fn read_copy() -> Text? {
-  match await Storage.get_file(key) {
-    :found(file) => (await Files.read_bytes(file) else []).utf8_lossy()
-    :missing => json.encode(Records {})
-    :failed(_) => none
-  }
+// This is true for a moment after the page opens.
+var is_awaiting_backup = true
+
+// Each place takes what it lacks from the other. Neither simply replaces the other, since a result
+// may be recorded after a crash and before the backup has been read.
+task sync_with_backup {
+  restart on @records
+
+  found = await backup.read()
+  @is_awaiting_backup = false
+  kept = found else return
+  restore(kept)
+  if kept.is_damaged or kept.records != @records { await backup.write(@records) }
+}
+
+fn restore(kept: Reading) {
+  if kept.is_damaged { @was_damaged.set(true) }
+  @saved.read_again()
+  if not @records.has_all_of(kept.records) { save(it => it.merge(kept.records)) }
+}
+
+// The menu warns from when damage is found until the next result is recorded.
+pub live has_unreadable = @is_damaged or @was_damaged.value
+
+// Whether local storage has damaged text in it now.
+var is_damaged = holds_damaged_text()
+
+// Whether local storage or the backup has had damaged text, which a save may since have replaced.
+live was_damaged = storage.slot("records.was_damaged", false)
+
+// The slot doesn't report another tab's write if it can read none of it, but this does.
+live other_tabs = storage.watch(key, on.outside_change: @is_damaged = holds_damaged_text())
+
+// The slot gives only what it could read, so this looks at the text.
+fn holds_damaged_text() -> Bool {
+  Storage.get(:local, key) is some(text) and salvage.read(text).is_damaged
 }

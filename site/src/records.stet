@@ -87,15 +87,14 @@ pub fn Records.add(edit self, pick: Pick, score: Best) {
 
 // Keeps the better of each part, whether or not the batch's gold has been given up.
 pub fn Records.raise(edit self, pick: Pick, score: Best) {
-  before = @best(pick)
-  @bests[pick] = Best {
-    stars: max(before.stars, score.stars),
-    cents: max(before.cents, score.cents),
-    rosette: if rank(score.rosette) > rank(before.rosette) {
-      score.rosette
-    } else {
-      before.rosette
-    },
+  @bests[pick] = @best(pick).raised_to(score)
+}
+
+fn Best.raised_to(self, score: Best) -> Best {
+  Best {
+    stars: max(@stars, score.stars),
+    cents: max(@cents, score.cents),
+    rosette: if rank(score.rosette) > rank(@rosette) { score.rosette } else { @rosette },
   }
 }
 
@@ -116,6 +115,30 @@ pub fn Records.merge(edit self, other: Records) {
 
   for pick, theirs in other.bests { @raise(pick, theirs) }
   for pick in other.given_up { _ = @given_up.add(pick) }
+}
+
+// Whether merging the other copy into this one would change nothing.
+pub fn Records.has_all_of(self, other: Records) -> Bool {
+  // A merge that's skipped for this reason loses nothing.
+  claim every pick: Pick {
+    if result and other.bests.get(pick) is some(theirs) {
+      is_better_of(@best(pick), @best(pick), theirs)
+    }
+  }
+
+  claim every pick: Pick {
+    if result and other.given_up.has(pick) { @given_up.has(pick) }
+  }
+
+  for pick, theirs in other.bests {
+    if @bests.get(pick) != @best(pick).raised_to(theirs) { return false }
+  }
+
+  for pick in other.given_up {
+    if not @given_up.has(pick) { return false }
+  }
+
+  true
 }
 
 spec fn is_better_of(best: Best, a: Best, b: Best) -> Bool {

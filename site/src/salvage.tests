@@ -8,7 +8,13 @@ fn whole() -> Records {
 }
 
 fn entry_count(text: Str) -> Int {
-  read(text).map(it => it.bests.size + it.given_up.size) else 0
+  records_in(text).map(it => it.bests.size + it.given_up.size) else 0
+}
+
+test "a reading says whether anything was lost" {
+  expect read("\{{bests},{golds}}") == Reading { records: whole() }
+  expect read("\{{bests},{golds}") == Reading { records: whole(), is_damaged: true }
+  expect read("\{}") == Reading {} and read("") == Reading { is_damaged: true }
 }
 
 test "a text that's cut short gives just the entries that it has in full" {
@@ -20,35 +26,35 @@ test "a text that's cut short gives just the entries that it has in full" {
   for size in 0..text.size {
     expect entry_count(text[..size]) == ends.count(end => end <= size)
     var merged = whole()
-    merged.merge(read(text[..size]) else continue)
+    merged.merge(records_in(text[..size]) else continue)
     expect merged == whole()
   }
 }
 
 test "a list that's no longer a list doesn't cost the other, in either order" {
-  expect read("\{{golds},\"bests\":7}") == Records { given_up: whole().given_up }
-  expect read("\{\"given_up\":7,{bests}}") == Records { bests: whole().bests }
+  expect records_in("\{{golds},\"bests\":7}") == Records { given_up: whole().given_up }
+  expect records_in("\{\"given_up\":7,{bests}}") == Records { bests: whole().bests }
 }
 
 test "a damaged result isn't taken for a given-up gold, nor two of those for a result" {
-  expect read("\{{golds},\"bests\":[[\{\"numbered\":4},\{\"stars\":4}]]}")
+  expect records_in("\{{golds},\"bests\":[[\{\"numbered\":4},\{\"stars\":4}]]}")
     == Records { given_up: whole().given_up }
 }
 
 test "a batch that's listed twice keeps the better of each" {
   twice =
     `{"bests":[[{"numbered":1},{"stars":3,"cents":5}],[{"numbered":1},{"stars":1,"cents":9}]]}`
-  expect read(twice)?.best(:numbered(1)) == Best { stars: 3, cents: 9 }
+  expect records_in(twice)?.best(:numbered(1)) == Best { stars: 3, cents: 9 }
 }
 
 test "a list is still found when its name has lost a quote" {
-  expect read("?\"given_up{bests}")?.bests == whole().bests
-  expect read("\{{bests},{golds[1..]}}") == whole()
+  expect records_in("?\"given_up{bests}")?.bests == whole().bests
+  expect records_in("\{{bests},{golds[1..]}}") == whole()
 }
 
 test "no text makes it panic, or hides the entries after it" (noise: Text) {
   // The noise may hold entries of its own.
-  found = read("?{noise}{bests}") else Records {}
+  found = records_in("?{noise}{bests}") else Records {}
   var merged = copy found
   merged.merge(Records { bests: whole().bests })
   expect merged == found

@@ -16,15 +16,13 @@ import ./tumble
 
 live saved = storage.slot("session", Session {}, on.outside_change: follow_other_tab())
 
-pub live bests = ledger.all
-
 pub live pick = @saved.value.pick
 pub live batch = @pick.batch()
 pub live game = @saved.value.play(@batch)
 
 pub live chef_cents = chef_takings(@batch)
 
-pub live is_gold_given_up = @bests.given_up.has(@pick)
+pub live is_gold_given_up = ledger.records.given_up.has(@pick)
 
 var latest_master: Master? = none
 
@@ -146,7 +144,7 @@ fn marks_now() -> Marks? {
 }
 
 pub fn has_won_gold() -> Bool {
-  marks_now()?.won_by(@game) == :gold or @bests.best(@pick).rosette == :gold
+  marks_now()?.won_by(@game) == :gold or ledger.records.best(@pick).rosette == :gold
 }
 
 fn record(played: Pick, score: Best?) {

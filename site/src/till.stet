@@ -2,6 +2,7 @@
 import icons { Icon }
 import ./badge { Badge, GivenUp }
 import ./game { Game, Goal }
+import ./ledger
 import ./lesson
 import ./prices { money }
 import ./rosettes { Rosette, bronze_mark }
@@ -9,7 +10,7 @@ import ./row { most_flips, row_size }
 import ./shop
 
 pub view Till() {
-  best = shop.bests.best(shop.pick)
+  best = ledger.records.best(shop.pick)
 
   <aside class="till" aria-label="Till">
     <h2>{lesson.title else shop.pick.title()}</h2>
