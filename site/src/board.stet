@@ -3,6 +3,7 @@ import locale
 import ./badge { Badge }
 import ./ledger
 import ./menu { Pick, Shift, batch_count, featured_word }
+import ./moves
 import ./overlay { Card }
 import ./prices { money }
 import ./rosettes { Rosette }
@@ -20,7 +21,7 @@ pub view Board() {
       if @today is some(date) {
         <Choice pick={:daily(date)} label="Today's special" detail="{date}"/>
       }
-      <button class="plain choice" aria-label="Surprise me" on.click={open(shop.draw_surprise())}>
+      <button class="plain choice" aria-label="Surprise me" on.click={open(moves.draw_surprise())}>
         <b>"Surprise me"</b>
         <small>"A new batch every time"</small>
       </button>
@@ -71,6 +72,6 @@ view Choice(pick: Pick, label: Str, detail: Str) {
 
 // Choosing the batch that's already in the oil goes back to it, and doesn't throw it out.
 fn open(pick: Pick) {
-  if pick != shop.pick { shop.open(pick) }
+  if pick != shop.pick { moves.open(pick) }
   overlay.close()
 }

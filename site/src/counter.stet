@@ -1,6 +1,8 @@
 // The counter under the fryer, with the advice, the words to sell and the other controls.
 import icons { Icon }
 import ./coach
+import ./hinting
+import ./moves
 import ./paddle
 import ./prices { money }
 import ./shop
@@ -8,12 +10,7 @@ import ./shop
 live message = if paddle.is_held {
   coach.forecast(shop.game.row, paddle.run)
 } else {
-  shop.hint?.text else coach.advice(shop.game)
-}
-
-pub fn ask_for_hint() {
-  paddle.put_down()
-  shop.ask_for_hint()
+  hinting.hint?.text else coach.advice(shop.game)
 }
 
 pub view Counter() {
@@ -33,7 +30,7 @@ view Offers() {
         class="plain tag all"
         aria-label="Sell all"
         aria-description={total}
-        on.click={shop.sell_all()}
+        on.click={moves.sell_all()}
       >
         <b>"Sell all"</b>
         " {total}"
@@ -44,7 +41,7 @@ view Offers() {
         class="plain tag {offer.demand.name}"
         aria-label="Sell {offer.word}"
         aria-description={money(offer.cents)}
-        on.click={shop.sell(offer.word)}
+        on.click={moves.sell(offer.word)}
       >
         <b>
           if shop.offers.size == 1 { "Sell " } {offer.word}
@@ -60,23 +57,23 @@ view Controls() {
     if paddle.is_held {
       <button on.click={paddle.put_down()}><Icon name={icons.x}/>"Cancel"</button>
     } else {
-      <button disabled={not shop.has_begun} on.click={shop.undo()}>
+      <button disabled={not shop.has_begun} on.click={moves.undo()}>
         <Icon name={icons.undo_2}/>
         "Undo"
       </button>
     }
-    <button disabled={not shop.can_start_over} on.click={shop.start_over()}>
+    <button disabled={not shop.can_start_over} on.click={moves.start_over()}>
       <Icon name={icons.rotate_ccw}/>
       "Start over"
     </button>
-    <button disabled={not shop.can_flip} on.click={ask_for_hint()}>
+    <button disabled={not shop.can_flip} on.click={hinting.ask()}>
       <Icon name={icons.lightbulb}/>
       "Hint"
     </button>
     <button
       class.primary={shop.game.stars() > 0}
       disabled={not shop.has_begun}
-      on.click={shop.serve()}
+      on.click={moves.serve()}
     >
       <Icon name={icons.concierge_bell}/>
       "Serve"

@@ -1,5 +1,6 @@
 // The fryer: the channel of oil, and a numbered knob under each doughnut.
 import ./channel { Channel, Nudge }
+import ./hinting
 import ./layout
 import ./ledger
 import ./lesson
@@ -21,7 +22,7 @@ live suggested = if lesson.is_on {
 } else if paddle.is_held {
   none
 } else {
-  shop.hint?.run
+  hinting.hint?.run
 }
 
 pub view Fryer() {

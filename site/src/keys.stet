@@ -1,11 +1,11 @@
 // The keyboard's shortcuts.
 import widgets/shortcuts { Command, Listener }
-import ./counter
+import ./hinting
 import ./lesson
+import ./moves
 import ./overlay
 import ./paddle
 import ./row { Place, row_size }
-import ./shop
 
 pub type Action = choose(Place) | cancel | sell_all | undo | hint | help
 
@@ -31,9 +31,9 @@ pub fn hear(event: KeyEvent) {
   match pressed {
     :choose(place) => paddle.choose(place)
     :cancel => paddle.put_down()
-    :sell_all => shop.sell_all()
-    :undo => shop.undo()
-    :hint => counter.ask_for_hint()
+    :sell_all => moves.sell_all()
+    :undo => moves.undo()
+    :hint => hinting.ask()
     :help => overlay.show(:help)
   }
 }

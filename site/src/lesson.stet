@@ -4,9 +4,11 @@ import icons { Icon }
 import widgets/dialog
 import ./coach { run_name }
 import ./game { following }
+import ./judge
 import ./ledger
 import ./paddle
 import ./prices { money }
+import ./rivals
 import ./row { Run }
 import ./shop
 import ./tumble
@@ -36,18 +38,18 @@ pub fn watch_chef() { begin(:chef, shop.batch.recipe) }
 pub action watch_master() {
   skip if running
 
-  if not shop.is_up_to_date() { return }
-  if not shop.has_won_gold() {
-    if not await ask_to_give_up_gold() or not shop.is_up_to_date() { return }
+  if shop.catch_up() == :was_behind { return }
+  if not judge.weigh_game().has_gold {
+    if not await ask_to_give_up_gold() or shop.catch_up() == :was_behind { return }
     ledger.give_up_gold(shop.pick)
   }
 
-  shop.record_game()
-  begin(:master, shop.need_master().recipe)
+  judge.record(judge.weigh_game())
+  begin(:master, rivals.find_master_now().recipe)
 }
 
 fn ask_to_give_up_gold() -> Bool {
-  detail = if shop.is_gold_given_up {
+  detail = if rivals.is_gold_given_up {
     "You've already given up this batch's gold, so its games win silver at most."
   } else {
     "Watching gives up this batch's gold for good. Its games will then win silver at most."

@@ -1,4 +1,5 @@
 // Where the paddle is. A run is chosen by its two ends, with one drag or with two presses.
+import ./moves
 import ./row { Place, Run }
 import ./shop
 
@@ -70,7 +71,7 @@ pub fn put_down() {
 }
 
 fn flip_run() {
-  shop.flip(@run)
+  moves.flip(@run)
   put_down()
 }
 

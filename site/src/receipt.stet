@@ -3,8 +3,10 @@ import ./art
 import ./badge { Badge, GivenUp }
 import ./game { Game }
 import ./menu { Pick, batch_count }
+import ./moves
 import ./overlay { Card }
 import ./prices { finish_of, money }
+import ./rivals
 import ./row { Doughnut }
 import ./shop
 import ./stars { Stars }
@@ -24,10 +26,10 @@ pub view Receipt() {
       <Sum label={game.sales.size.with_noun("word", "words")} cents={game.word_cents()}/>
       <Sum label="Tips" cents={game.tip_cents()}/>
       <Sum label="Your total" cents={game.takings()}/>
-      <Sum label="The chef's" cents={shop.chef_cents}/>
+      <Sum label="The chef's" cents={rivals.chef_cents}/>
     </dl>
-    if game.stars() > 0 and game.takings() > shop.chef_cents {
-      <p class="cheer">"You beat the chef by {money(game.takings() - shop.chef_cents)}!"</p>
+    if game.stars() > 0 and game.takings() > rivals.chef_cents {
+      <p class="cheer">"You beat the chef by {money(game.takings() - rivals.chef_cents)}!"</p>
     }
     <Award game={game}/>
     <footer>
@@ -46,7 +48,7 @@ view Award(game: Game) {
   <div class="award">
     if game.stars() < 3 {
       if game.stars() > 0 { <p>"No rosette. That takes three stars."</p> }
-    } else if shop.marks is some(marks) {
+    } else if rivals.marks is some(marks) {
       if marks.won_by(game) is some(rosette) {
         <p class="won"><Badge rosette={rosette}>"{rosette.title} rosette"</Badge></p>
       } else {
@@ -56,19 +58,19 @@ view Award(game: Game) {
         <p>"{gap.rosette.title} needs {money(gap.cents)} more."</p>
       }
     }
-    if shop.is_gold_given_up { <GivenUp/> }
+    if rivals.is_gold_given_up { <GivenUp/> }
   </div>
 }
 
 fn open(pick: Pick) {
-  shop.open(pick)
+  moves.open(pick)
   overlay.close()
 }
 
 // When the numbered batches run out, there's always a surprise.
 fn next_pick() -> Pick {
   if shop.pick is :numbered(number) and number < batch_count { return :numbered(number + 1) }
-  shop.draw_surprise()
+  moves.draw_surprise()
 }
 
 fn headline(game: Game) -> Text {

@@ -5,6 +5,7 @@ import ./game { Game, Goal }
 import ./ledger
 import ./lesson
 import ./prices { money }
+import ./rivals
 import ./rosettes { Rosette, bronze_mark }
 import ./row { most_flips, row_size }
 import ./shop
@@ -18,11 +19,11 @@ pub view Till() {
     <Goals game={lesson.game}/>
     <Takings game={lesson.game}/>
     <dl class="marks">
-      <Line label="The chef takes" cents={shop.chef_cents}/>
+      <Line label="The chef takes" cents={rivals.chef_cents}/>
       if best.stars > 0 { <Line label="Your best" cents={best.cents}/> }
     </dl>
     <Rosettes/>
-    if shop.is_gold_given_up { <GivenUp/> }
+    if rivals.is_gold_given_up { <GivenUp/> }
     <button class="ghost" disabled={lesson.is_on} on.click={lesson.watch_chef()}>
       <Icon name={icons.chef_hat}/>
       "Watch the chef"
@@ -92,10 +93,10 @@ view Rosettes() {
         <dt><Badge rosette={rosette}>{rosette.title}</Badge></dt>
         " "
         <dd>
-          if shop.marks is some(marks) {
+          if rivals.marks is some(marks) {
             {money(marks.needed_for(rosette))}
           } else if rosette == :bronze {
-            {money(bronze_mark(shop.chef_cents))}
+            {money(bronze_mark(rivals.chef_cents))}
           } else {
             <span role="img" aria-label="Being worked out">"…"</span>
           }
