@@ -2,6 +2,7 @@ import icons { Icon }
 import widgets/dialog
 import ./board { Board }
 import ./counter { Counter }
+import ./display
 import ./fryer { Fryer }
 import ./help { Help, Legend }
 import ./keys
@@ -22,9 +23,9 @@ view Page() {
     <Awning/>
     <main>
       <div class="kitchen">
-        <Orders game={lesson.game}/>
+        <Orders game={display.game}/>
         <Fryer/>
-        if lesson.is_on { <Lesson/> } else { <Counter/> }
+        if lesson.game is some(game) { <Lesson game={game}/> } else { <Counter/> }
       </div>
       <div class="wall">
         <Legend/>

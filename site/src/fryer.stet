@@ -1,5 +1,6 @@
 // The fryer: the channel of oil, and a numbered knob under each doughnut.
 import ./channel { Channel, Nudge }
+import ./display
 import ./hinting
 import ./layout
 import ./ledger
@@ -29,10 +30,10 @@ pub view Fryer() {
   <section class="fryer" aria-label="Fryer">
     <div class="glass">
       <Channel
-        row={lesson.game.row}
+        row={display.game.row}
         paddle={@suggested else paddle.run}
         is_held={paddle.is_held or @suggested is not none}
-        offer={lesson.game.offers().max_by(offer => offer.cents)}
+        offer={display.game.offers().max_by(offer => offer.cents)}
         on.pointerdown={
           if event.button == 0 and @is_usable { paddle.press(event.id, place_of(event)) }
         }
@@ -46,7 +47,7 @@ pub view Fryer() {
       </Channel>
     </div>
     <div class="knobs">
-      for place, doughnut in lesson.game.row.doughnuts key place {
+      for place, doughnut in display.game.row.doughnuts key place {
         <button
           class="plain knob"
           aria-label="Doughnut {place + 1}"

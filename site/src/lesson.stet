@@ -3,7 +3,7 @@
 import icons { Icon }
 import widgets/dialog
 import ./coach { run_name }
-import ./game { following }
+import ./game { Game, following }
 import ./judge
 import ./ledger
 import ./paddle
@@ -24,12 +24,8 @@ pub live is_on = @showing is not none
 
 pub live title = @showing.map(it => "The {it.cook.name}'s recipe")
 
-// What the fryer, the tickets and the till show.
-pub live game = if @showing is some(it) {
-  following(shop.batch, it.recipe[..it.flips])
-} else {
-  shop.game
-}
+// The recipe's game, as far as it has been shown.
+pub live game = @showing.map(it => following(shop.batch, it.recipe[..it.flips]))
 
 pub live next_run = if @showing is some(it) { it.recipe.get(it.flips) } else { none }
 
@@ -88,7 +84,7 @@ fn forward() {
 }
 
 fn back() {
-  tumble.play(@game.flips.last() else return, is_backward: true)
+  tumble.play(@game?.flips.last() else return, is_backward: true)
   if edit @showing is some(it) { it.flips -= 1 }
 }
 
@@ -98,23 +94,22 @@ task end_with_the_batch {
   @showing = none
 }
 
-live commentary = if @showing is some(it) and @next_run is some(run) {
-  move = "Move {it.flips + 1} of {it.recipe.size}: the {it.cook.name} flips {run_name(run)}."
-  if it.flips == 0 and not @game.sales.is_empty() {
-    opening_words = @game.sales.map(sale => sale.word).join(" and ")
-    "Sell {opening_words} first, and then sell all after each flip. {move}"
-  } else {
-    move
+fn commentary(game: Game) -> Text {
+  if @showing is some(it) and @next_run is some(run) {
+    move = "Move {it.flips + 1} of {it.recipe.size}: the {it.cook.name} flips {run_name(run)}."
+    if it.flips > 0 or game.sales.is_empty() { return move }
+    opening_words = game.sales.map(sale => sale.word).join(" and ")
+    return "Sell {opening_words} first, and then sell all after each flip. {move}"
   }
-} else {
-  "That's three stars and {money(@game.takings())}, with nothing burnt."
+
+  "That's three stars and {money(game.takings())}, with nothing burnt."
 }
 
-pub view Lesson() {
+pub view Lesson(game: Game) {
   <section class="counter" aria-label={@title}>
-    <p role="status">{@commentary}</p>
+    <p role="status">{commentary(game)}</p>
     <div class="controls">
-      <button disabled={@game.flips.is_empty()} on.click={back()}>
+      <button disabled={game.flips.is_empty()} on.click={back()}>
         <Icon name={icons.chevron_left}/>
         "Back"
       </button>

@@ -1,6 +1,7 @@
 // The paper roll beside the fryer, with the goals and the takings so far.
 import icons { Icon }
 import ./badge { Badge, GivenUp }
+import ./display
 import ./game { Game, Goal }
 import ./ledger
 import ./lesson
@@ -14,10 +15,10 @@ pub view Till() {
   best = ledger.records.best(shop.pick)
 
   <aside class="till" aria-label="Till">
-    <h2>{lesson.title else shop.pick.title()}</h2>
-    <p class="flips">{flips_made(lesson.game)}</p>
-    <Goals game={lesson.game}/>
-    <Takings game={lesson.game}/>
+    <h2>{display.title}</h2>
+    <p class="flips">{flips_made(display.game)}</p>
+    <Goals game={display.game}/>
+    <Takings game={display.game}/>
     <dl class="marks">
       <Line label="The chef takes" cents={rivals.chef_cents}/>
       if best.stars > 0 { <Line label="Your best" cents={best.cents}/> }
