@@ -1,7 +1,7 @@
 // The words that were added after batches had been dealt, and games and results had been saved.
-import test_tabs { BrowserTab, css, open_blank_tab }
+import test_tabs { BrowserTab, css }
 import ./playing {
-  award, choose, cook, first_master, flip, goals, open_muted, rosette_marks, standing, status, till,
+  award, choose, cook, first_master, flip, goals, open_shop, rosette_marks, standing, status, till,
   tops,
 }
 
@@ -9,16 +9,8 @@ with test_tabs
 
 fn tags(tab: BrowserTab) -> List<Text> { tab.texts(css(".tag:not(.all)")) }
 
-fn open_with_saved(slot: Str, text: Str) -> BrowserTab {
-  tab = open_blank_tab()
-  tab.store(:local, "muted", "true")
-  tab.store(:local, slot, text)
-  tab.visit("/")
-  tab
-}
-
 test "Words lists them, within reach and below" {
-  tab = open_muted()
+  tab = open_shop()
   tab.click("Words")
   listed = tab.texts(css(".by-length li"))
   expect tab.has_text(css(".spellable"), "can spell 239 of the 5,855 built-in words")
@@ -31,7 +23,7 @@ test "Words lists them, within reach and below" {
 }
 
 test "one that still shows counts as sold when the game is served or left" {
-  tab = open_muted()
+  tab = open_shop()
   cook(tab, first_master[..3])
   flip(tab, 3, 6)
   expect tags(tab)[0] == "GLOBES 60¢"
@@ -46,7 +38,7 @@ test "one that still shows counts as sold when the game is served or left" {
 }
 
 test "one sells once, until Undo takes the sale back" {
-  tab = open_muted(pick: `{"numbered":3}`)
+  tab = open_shop(pick: `{"numbered":3}`)
   flip(tab, 4, 5)
   flip(tab, 1, 4)
   expect tops(tab) == "TTTADS" and tags(tab) == ["TAD 10¢", "ADS 10¢"]
@@ -59,7 +51,7 @@ test "one sells once, until Undo takes the sale back" {
 }
 
 test "ALMOST has a tag, and SOT still hasn't" {
-  tab = open_muted(pick: `{"numbered":14}`)
+  tab = open_shop(pick: `{"numbered":14}`)
   for (first, last) in [(1, 2), (3, 6), (1, 3), (1, 4), (4, 5)] { flip(tab, first, last) }
   expect tags(tab) == ["ALMOST 55¢", "MOST 25¢"]
   choose(tab, "Batch 1")
@@ -76,14 +68,14 @@ const old_session = `{"pick":{"numbered":1},"steps":[{"flip":{"first":0,"last":3
   + `{"sell":"GLOBE"},{"sell":"LOBES"},{"sell":"GLOB"},{"sell":"LOBE"},{"sell":"LOB"}]}`
 
 test "a game that was saved before them doesn't gain a sale" {
-  tab = open_with_saved("session", old_session)
+  tab = open_shop(session: old_session)
   expect till(tab).last() == "Total $4.40" and tags(tab) == ["Sell GLOBES 60¢"]
 }
 
 test "a gold that was won before them is kept, and the master is still free to watch" {
   saved = `{"bests":[[{"numbered":1},{"stars":3,"cents":940,"rosette":"gold"}]],"given_up":[]}`
   kept = (Text("GLAZED ★ ★ ★ Best $9.40 Gold"), Text("1 gold, 0 silver, 0 bronze"))
-  tab = open_with_saved("records", saved)
+  tab = open_shop(records: saved)
   expect standing(tab) == kept
   tab.click("Watch the master")
   expect tab.count(css("dialog")) == 0
@@ -107,7 +99,7 @@ test "a gold that was won before them is kept, and the master is still free to w
 // This special opens as SGOABS.
 test "the master's recipe takes just gold's takings, once an opening word is sold" {
   set_time_limit(120s)
-  tab = open_muted(pick: `{"daily":"2029-12-05"}`)
+  tab = open_shop(pick: `{"daily":"2029-12-05"}`)
   expect tags(tab) == ["Sell ABS 10¢"] and tab.is_disabled("Start over")
   tab.click("Sell ABS")
   cook(tab, [(1, 5), (2, 4), (2, 2), (5, 6), (3, 4), (1, 2), (3, 4), (3, 3), (4, 6)])

@@ -1,5 +1,5 @@
-import test_tabs { BrowserTab, css, open_blank_tab, open_tab, role, wait }
-import ./playing { choices, flip, gauges, open_muted, status, till, tops }
+import test_tabs { BrowserTab, css, open_tab, role, wait }
+import ./playing { choices, flip, gauges, open_shop, status, till, tops }
 
 with test_tabs
 
@@ -54,7 +54,7 @@ test "a tab that's behind catches up in place of serving, and then plays on" {
 
 // The other tab has pressed Undo and flipped 2 to 3, so both games are one step long.
 test "a tab that's behind only catches up with a different game of the same length" {
-  behind = open_muted()
+  behind = open_shop()
   flip(behind, 1, 4)
   behind.store(:local, "session", `{"steps":[{"flip":{"first":1,"last":2}}]}`, is_heard: false)
   other = open_tab("/")
@@ -80,9 +80,7 @@ test "no button changes a game that its tab hasn't shown, or records the one tha
     `{"pick":{"numbered":1},"steps":[{"flip":{"first":0,"last":3}},{"sell":"ZED"}]}`,
   )
 
-  tab = open_blank_tab()
-  tab.store(:local, "muted", "true")
-  tab.visit("/")
+  tab = open_shop()
   go_back_to_glazed(tab, first_click)
   within = if first_click is "Menu" | "Serve" { "dialog" } else { "main" }
   buttons = "{within} button:enabled"
@@ -120,34 +118,31 @@ test "a receipt closes when another tab changes its batch" {
 }
 
 test "a saved game that can't be read gives way to the first batch" {
-  tab = open_blank_tab()
   saved = each("nonsense", `{"pick":{"numbered":19}}`, `{"steps":[{"flip":{"first":4,"last":1}}]}`)
-  tab.store(:local, "session", saved)
-  tab.visit("/")
+  tab = open_shop(session: saved, has_sound: true)
   flip(tab, 1, 4)
   expect tops(tab) == "GLAZED"
 }
 
 test "a saved game can't sell what the rules wouldn't" {
-  tab = open_blank_tab()
   steps =
     `[{"sell":"LAMB"},{"flip":{"first":0,"last":3}},{"sell":"ZED"},{"sell":"ZED"},{"sell":"GLA"}]`
-  tab.store(:local, "session", "\{\"steps\":{steps}}")
-  tab.visit("/")
+  tab = open_shop(session: "\{\"steps\":{steps}}")
   expect till(tab) == ["ZED 10¢", "Tips for even frying 0¢", "Total 10¢"]
 }
 
 // When these were saved, YET sold for 10¢.
 test "a saved game's sale is priced at its better run, and a saved best stays as it was" {
-  tab = open_blank_tab()
   flips = [(2, 4), (3, 5), (4, 4), (2, 5)].map(((first, last)) => {
     "\{\"flip\":\{\"first\":{first},\"last\":{last}}}"
   })
 
   steps = (flips + [`{"sell":"YET"}`]).join(",")
-  tab.store(:local, "session", "\{\"pick\":\{\"daily\":\"2027-01-20\"},\"steps\":[{steps}]}")
-  tab.store(:local, "records", `{"bests":[[{"daily":"2027-01-20"},{"stars":1,"cents":160}]]}`)
-  tab.visit("/")
+  tab = open_shop(
+    session: "\{\"pick\":\{\"daily\":\"2027-01-20\"},\"steps\":[{steps}]}",
+    records: `{"bests":[[{"daily":"2027-01-20"},{"stars":1,"cents":160}]]}`,
+  )
+
   expect till(tab) == ["YET 15¢", "Tips for even frying 0¢", "Total 15¢"]
   expect tab.texts(css(".marks div")) == ["The chef takes $5.45", "Your best $1.60"]
 }

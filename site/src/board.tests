@@ -1,5 +1,5 @@
 import test_tabs { css, open_blank_tab, open_tab }
-import ./playing { choices, cook_first_batch, flip, tops }
+import ./playing { choices, cook_first_batch, flip, open_shop, tops }
 
 with test_tabs
 
@@ -89,24 +89,20 @@ test "the last batch leads on to a surprise" {
 }
 
 test "a surprise can't be come back to, so it sets no record" {
-  tab = open_blank_tab()
-  tab.store(:local, "session", `{"pick":{"surprise":8}}`)
-  tab.visit("/")
+  tab = open_shop(pick: `{"surprise":8}`, has_sound: true)
   for run in Pick.surprise(8).batch().recipe[..3] { flip(tab, run.first + 1, run.last + 1) }
   tab.click("Serve")
   expect tab.is_visible("Next batch") and tab.stored(:local, "records") is none
 }
 
 test "results that were saved on an earlier visit stay with their own batches" {
-  tab = open_blank_tab()
   bests = [
     `[{"numbered":18},{"stars":2,"cents":300}]`,
     `[{"daily":"2027-02-28"},{"stars":3,"cents":999}]`,
     `[{"daily":"2027-03-01"},{"stars":1,"cents":120}]`,
   ]
 
-  tab.store(:local, "records", "\{\"bests\":[{bests.join(",")}]}")
-  tab.visit("/")
+  tab = open_shop(records: "\{\"bests\":[{bests.join(",")}]}", has_sound: true)
   tab.click("Menu")
   expect choices(tab)[16..] == ["BAKERY ☆ ☆ ☆ Batch 17", "DEVOUR ★ ★ ☆ Best $3.00"]
   expect tab.texts(css(".specials .choice"))[0] == "Today's special ★ ☆ ☆ Best $1.20"

@@ -1,5 +1,5 @@
 import test_tabs { BrowserTab, css, open_tab, wait }
-import ./playing { choose, flip, gauges, goals, open_muted, status, till, tops }
+import ./playing { choose, flip, gauges, goals, open_shop, status, till, tops }
 
 with test_tabs
 
@@ -52,7 +52,7 @@ test "golden letters raise a word's price, and even frying earns tips" {
 }
 
 test "a word that shows twice has one tag, at the run that pays more" {
-  tab = open_muted(pick: `{"daily":"2027-01-20"}`)
+  tab = open_shop(pick: `{"daily":"2027-01-20"}`)
   for (first, last) in [(3, 5), (4, 6), (5, 5), (3, 6)] { flip(tab, first, last) }
   expect tops(tab) == "YETYET" and tags(tab) == ["Sell YET 15¢"]
 
@@ -64,7 +64,7 @@ test "a word that shows twice has one tag, at the run that pays more" {
 }
 
 test "its better run leaves the other words' tags, and their order, alone" {
-  tab = open_muted(pick: `{"daily":"2027-02-07"}`)
+  tab = open_shop(pick: `{"daily":"2027-02-07"}`)
   for (first, last) in [(5, 5), (3, 6), (2, 4), (1, 5)] { flip(tab, first, last) }
   expect tops(tab) == "TARTAR"
   expect tags(tab) == ["Sell all 45¢", "TART 20¢", "TAR 15¢", "ART 10¢"]
@@ -123,7 +123,7 @@ test "a hint shows its flip without making it, and goes when the row changes" {
 }
 
 test "a hint doesn't carry over to another game with as many flips" {
-  tab = open_muted()
+  tab = open_shop()
   flip(tab, 1, 4)
   tab.click("Sell all")
   tab.click("Hint")
@@ -140,7 +140,7 @@ test "a hint doesn't carry over to another game with as many flips" {
 }
 
 test "nor does it outlast a sale" {
-  tab = open_muted()
+  tab = open_shop()
   flip(tab, 1, 4)
   tab.click("Hint")
   expect status(tab) == "Sell GLAZED before you flip."
@@ -149,7 +149,7 @@ test "nor does it outlast a sale" {
 }
 
 test "a hint goes after the side orders when the batch can no longer be all golden" {
-  tab = open_muted()
+  tab = open_shop()
   choose(tab, "Batch 6")
   for (first, last) in [(4, 5), (5, 5), (6, 6), (2, 3), (5, 5), (1, 5)] {
     flip(tab, first, last)

@@ -1,6 +1,6 @@
 // A crash puts the browser's local storage back as it was at some earlier time.
 import test_tabs { BrowserTab, css, wait }
-import ./playing { choices, choose, cook, first_master, open_muted }
+import ./playing { choices, choose, cook, first_master, open_shop }
 
 with test_tabs
 
@@ -57,7 +57,7 @@ const events: List<Event> = [
 
 test "however far back a crash goes, every result and given-up gold is as it was" {
   set_time_limit(120s)
-  tab = open_muted()
+  tab = open_shop()
   var earlier = List<Map<Text, Text?>>()
   for _ in 0..2 {
     earlier.push(local_storage(tab))
@@ -75,7 +75,7 @@ test "however far back a crash goes, every result and given-up gold is as it was
 }
 
 test "a result from before there was a copy outlasts a crash too, once the page has seen it" {
-  tab = open_muted()
+  tab = open_shop()
   on_disk = local_storage(tab)
   saved = `{"bests":[[{"numbered":2},{"stars":2,"cents":300}]],"given_up":[{"numbered":1}]}`
   tab.store(:local, "records", saved)
@@ -84,7 +84,7 @@ test "a result from before there was a copy outlasts a crash too, once the page 
 }
 
 test "what two tabs record at the same moment is kept, though one save replaces the other" {
-  (first, second) = (open_muted(), open_muted())
+  (first, second) = (open_shop(), open_shop())
   play(first, :one_star)
   second.store(:local, "records", `{"bests":[[{"numbered":2},{"stars":2,"cents":300}]]}`)
   wait(1s)

@@ -1,21 +1,13 @@
 // Saved results that can't all be read.
 import json
-import test_tabs { BrowserTab, css, open_blank_tab }
-import ./playing { choices, choose, cook, first_master, open_muted }
+import test_tabs { BrowserTab, css }
+import ./playing { choices, choose, cook, first_master, open_shop }
 import ./records { Best, Records }
 import ./rosettes { Rosette }
 
 with test_tabs
 
 const warning = "Some saved results couldn't be read."
-
-fn open_with_records(text: Str) -> BrowserTab {
-  tab = open_blank_tab()
-  tab.store(:local, "muted", "true")
-  tab.store(:local, "records", text)
-  tab.visit("/")
-  tab
-}
 
 // The menu's count of stars and rosettes, and whether it warns.
 fn summary(tab: BrowserTab) -> (Text, Bool) {
@@ -39,7 +31,7 @@ const one_damaged = `{"bests":[[{"numbered":2},{"stars":3,"cents":940,"rosette":
   + `[{"numbered":5},{"stars":2,"cents":300}]],"given_up":[{"numbered":1}]}`
 
 test "one impossible result is ignored, and the rest outlast the next save" {
-  tab = open_with_records(one_damaged)
+  tab = open_shop(records: one_damaged)
   expect summary(tab) == ("5 of 54 stars, 1 gold, 0 silver, 0 bronze", true)
   tab.click("Menu")
   expect choices(tab)[3] == "BATTER ☆ ☆ ☆ Batch 4"
@@ -49,7 +41,7 @@ test "one impossible result is ignored, and the rest outlast the next save" {
 }
 
 test "the batch whose result was damaged records its next as usual" {
-  tab = open_with_records(one_damaged)
+  tab = open_shop(records: one_damaged)
   choose(tab, "Batch 4")
   cook(tab, [(3, 3), (2, 5)])
   tab.click("Serve")
@@ -59,14 +51,14 @@ test "the batch whose result was damaged records its next as usual" {
 }
 
 test "there's no warning when all can be read, or nothing is saved" {
-  expect summary(open_muted()) == ("0 of 54 stars, 0 gold, 0 silver, 0 bronze", false)
-  tab = open_with_records(one_damaged.replace(impossible, ""))
+  expect summary(open_shop()) == ("0 of 54 stars, 0 gold, 0 silver, 0 bronze", false)
+  tab = open_shop(records: one_damaged.replace(impossible, ""))
   expect summary(tab) == ("5 of 54 stars, 1 gold, 0 silver, 0 bronze", false)
 }
 
 test "if nothing can be read, the page warns, starts afresh and keeps the old text" {
   text = each(`{"bes`, `{"bests":[[{"numbered":4},{"stars":4}]]}`)
-  tab = open_with_records(text)
+  tab = open_shop(records: text)
   expect summary(tab) == ("0 of 54 stars, 0 gold, 0 silver, 0 bronze", true)
   serve_rich_game(tab)
   expect summary(tab) == ("3 of 54 stars, 1 gold, 0 silver, 0 bronze", false)
@@ -74,7 +66,7 @@ test "if nothing can be read, the page warns, starts afresh and keeps the old te
 }
 
 test "the warning outlasts a reload, and giving up a gold, which isn't a result" {
-  tab = open_with_records(each(one_damaged, `{"bes`))
+  tab = open_shop(records: each(one_damaged, `{"bes`))
   choose(tab, "Batch 3")
   tab.click("Watch the master")
   tab.click("Watch, and give up gold")
@@ -85,7 +77,7 @@ test "the warning outlasts a reload, and giving up a gold, which isn't a result"
 
 test "an open menu warns as soon as the saved text is damaged, and stops if it's put right" {
   sound = one_damaged.replace(impossible, "")
-  tab = open_with_records(sound)
+  tab = open_shop(records: sound)
   tab.click("Menu")
   tab.store(:local, "records", each(one_damaged, `{"bes`))
   expect tab.is_visible(warning)
@@ -94,7 +86,7 @@ test "an open menu warns as soon as the saved text is damaged, and stops if it's
 }
 
 test "the warning outlasts a result that couldn't be saved over the damaged text" {
-  tab = open_with_records(one_damaged)
+  tab = open_shop(records: one_damaged)
   tab.set_storage_full(true)
   cook(tab, first_master[..1])
   tab.click("Start over")
@@ -145,7 +137,9 @@ test "whichever entries are damaged, and however, just those are ignored" (
   // What's cut short was batch 18, and mustn't be taken for batch 1.
   if is_cut_short { golds.push(`{"numbered":1`) }
   ending = if is_cut_short { "" } else { "]}" }
-  tab = open_with_records("\{\"bests\":[{bests.join(",")}],\"given_up\":[{golds.join(",")}{ending}")
+  tab = open_shop(
+    records: "\{\"bests\":[{bests.join(",")}],\"given_up\":[{golds.join(",")}{ending}"
+  )
 
   (tally, warns) = summary(tab)
   expect tally.starts_with("{sound.bests.values().sum(it => it.stars)} of 54 stars")
@@ -159,7 +153,7 @@ test "whichever entries are damaged, and however, just those are ignored" (
 
 test "a result that's damaged in one of its two places is taken from the other, with a warning" {
   sound = one_damaged.replace(`"stars":4`, `"stars":1`)
-  tab = open_with_records(sound)
+  tab = open_shop(records: sound)
   if each(true, false) {
     tab.store(:local, "records", each(one_damaged, `{"bes`))
   } else {
@@ -175,7 +169,7 @@ test "a result that's damaged in one of its two places is taken from the other, 
 }
 
 test "a crash costs no more for a damaged entry in the copy" {
-  tab = open_muted()
+  tab = open_shop()
   tab.store_file("records", one_damaged.bytes)
   tab.reload()
   expect summary(tab) == ("5 of 54 stars, 1 gold, 0 silver, 0 bronze", true)

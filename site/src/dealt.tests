@@ -2,10 +2,10 @@
 // those has to go on dealing the same puzzle. dealt.txt records what players have been given, and
 // a change that makes these tests fail would spoil their saves.
 import json
-import test_tabs { css, open_blank_tab }
+import test_tabs { css }
 import ./game { chef_takings }
 import ./menu { Pick, batch_count }
-import ./playing { tops, undersides }
+import ./playing { open_shop, tops, undersides }
 import ./prices { money }
 
 // Each line is a pick as it's saved, and then its batch as `describe` writes it. There's every
@@ -52,9 +52,7 @@ test "the page deals a saved game the same batch" with test_tabs {
 
   line = dealt.lines().first_where(it => it.starts_with(saved)) else panic("it's recorded")
   fields = line.words().list()
-  tab = open_blank_tab()
-  tab.store(:local, "session", "\{\"pick\":{saved}}")
-  tab.visit("/")
+  tab = open_shop(pick: saved)
   expect "{tops(tab)}/{undersides(tab)}" == fields[1]
   expect tab.texts(css(".ticket strong")).join(",") == fields[2]
   cents = fields.last()?.to_int() else panic("a line ends with the takings")

@@ -1,4 +1,4 @@
-// What the fryer, the tickets and the till draw: a lesson's game if one is on, or else the player's.
+// What the fryer, the tickets and the till draw, which is the player's game unless a lesson is on.
 import ./lesson
 import ./shop
 

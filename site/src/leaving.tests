@@ -3,7 +3,7 @@ import json
 import test_tabs { BrowserTab, css, wait }
 import time
 import ./menu { Pick }
-import ./playing { choices, choose, cook_first_batch, first_recipe, flip, open_muted, till, tops }
+import ./playing { choices, choose, cook_first_batch, first_recipe, flip, open_shop, till, tops }
 
 with test_tabs
 
@@ -18,7 +18,7 @@ fn results(tab: BrowserTab) -> List<Text> {
 const no_results: List<Text> = ["GLAZED ☆ ☆ ☆ Batch 1", "SUGARY ☆ ☆ ☆ Batch 2", "0 of 54 stars"]
 
 test "choosing another batch keeps the stars, and shows no receipt" {
-  tab = open_muted()
+  tab = open_shop()
   for (first, last) in first_recipe {
     flip(tab, first, last)
     tab.press("s")
@@ -33,7 +33,7 @@ test "choosing another batch keeps the stars, and shows no receipt" {
 }
 
 test "so do Start over and Surprise me, and words that are still showing count as sold" {
-  tab = open_muted()
+  tab = open_shop()
   flip(tab, 1, 4)
   tab.click("Start over")
   expect tops(tab) == "BSRTED" and till(tab) == ["Tips for even frying 0¢", "Total 0¢"]
@@ -47,7 +47,7 @@ test "so do Start over and Surprise me, and words that are still showing count a
 }
 
 test "a game that was undone or burnt has no stars, and records nothing" {
-  tab = open_muted()
+  tab = open_shop()
   cook_first_batch(tab, flips: 1)
   tab.click("Undo")
   choose(tab, "Batch 2")
@@ -61,7 +61,7 @@ test "a game that was undone or burnt has no stars, and records nothing" {
 }
 
 test "a reload and choosing the batch that's already open record nothing" {
-  tab = open_muted()
+  tab = open_shop()
   cook_first_batch(tab, flips: 2)
   tab.reload()
   choose(tab, "Batch 1")
@@ -70,7 +70,7 @@ test "a reload and choosing the batch that's already open record nothing" {
 
 // Follows the chef's recipe to three stars, and leaves for batch 1 without serving.
 fn win_and_leave(pick: Pick) -> BrowserTab {
-  tab = open_muted(pick: json.encode(pick))
+  tab = open_shop(pick: json.encode(pick))
   for run in pick.batch().recipe {
     tab.press("s")
     flip(tab, run.first + 1, run.last + 1)
@@ -93,7 +93,7 @@ test "leaving an earlier day's special records it under that date" {
 
 test "while the chef's recipe is on show, it's the player's own game that's recorded" {
   (flips, expected) = each((0, "GLAZED ☆ ☆ ☆ Batch 1"), (1, "GLAZED ★ ☆ ☆ Best $2.15"))
-  tab = open_muted()
+  tab = open_shop()
   cook_first_batch(tab, flips: flips)
   tab.click("Watch the chef")
   for _ in 0..8 { tab.click("Next flip") }
@@ -102,7 +102,7 @@ test "while the chef's recipe is on show, it's the player's own game that's reco
 }
 
 test "leaving never lowers a best result, even one that this tab hasn't heard of" {
-  tab = open_muted()
+  tab = open_shop()
   cook_first_batch(tab, flips: 2)
   theirs = [`[{"numbered":1},{"stars":1,"cents":400}]`, `[{"numbered":2},{"stars":3,"cents":500}]`]
   tab.store(:local, "records", "\{\"bests\":[{theirs.join(",")}]}", is_heard: each(true, false))
@@ -116,8 +116,8 @@ test "leaving never lowers a best result, even one that this tab hasn't heard of
 }
 
 test "another tab sees the result, and doesn't record it against the next batch" {
-  first = open_muted()
-  second = open_muted()
+  first = open_shop()
+  second = open_shop()
   flip(first, 1, 4)
   wait(1s)
   choose(second, "Batch 2")
@@ -127,7 +127,7 @@ test "another tab sees the result, and doesn't record it against the next batch"
 }
 
 test "the stars last for this visit when nothing can be saved" {
-  tab = open_muted()
+  tab = open_shop()
   tab.set_storage_full(true)
   flip(tab, 1, 4)
   choose(tab, "Batch 2")
@@ -135,7 +135,7 @@ test "the stars last for this visit when nothing can be saved" {
 }
 
 test "How to play says so" {
-  tab = open_muted()
+  tab = open_shop()
   tab.click("How to play")
   expect tab.has_text(css("dialog"), "Leaving a batch keeps its stars")
 }

@@ -2,7 +2,7 @@
 // list and the way to write money with the game.
 import test_tabs { BrowserTab, css }
 import ./playing {
-  choose, first_master, first_recipe, flip, gauges, open_muted, till, tops, undersides,
+  choose, first_master, first_recipe, flip, gauges, open_shop, till, tops, undersides,
 }
 import ./prices { money }
 import ./row { Run }
@@ -156,7 +156,7 @@ type Action =
   | watch_master(agrees: Bool)
 
 fn play_both(actions: [Action], deal: Deal = :glazed) {
-  tab = open_muted(pick: deal.pick)
+  tab = open_shop(pick: deal.pick)
   var model = Model(deal), earlier = List<Model>(), best = Score {}
   for action in actions {
     match action {

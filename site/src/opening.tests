@@ -1,6 +1,6 @@
 // Batches that open with a word showing.
 import test_tabs { BrowserTab, css, wait }
-import ./playing { award, cook, goals, open_muted, rosette_marks, status, till, tops }
+import ./playing { award, cook, goals, open_shop, rosette_marks, status, till, tops }
 
 with test_tabs
 
@@ -23,7 +23,7 @@ test "an opening word doesn't hold the master back" {
     (`{"daily":"2027-07-29"}`, "Bronze $4.65, Silver $5.40, Gold $6.15"),
   )
 
-  tab = open_muted(pick: pick)
+  tab = open_shop(pick: pick)
   wait(2s)
   expect rosette_marks(tab).join(", ") == marks
 }
@@ -32,7 +32,7 @@ test "both recipes name the opening words before their first flip, and have sold
   set_time_limit(120s)
   (pick, named, sales) = each((simstr, "SIM", 1), (`{"daily":"2030-04-23"}`, "RAD and ADS", 2))
 
-  tab = open_muted(pick: pick)
+  tab = open_shop(pick: pick)
   if each(true, false) { tab.click("Watch the chef") } else { watch_master(tab) }
   opening = status(tab)
   expect opening.starts_with("Sell {named} first, and then sell all after each flip. Move 1 of ")
@@ -44,7 +44,7 @@ test "both recipes name the opening words before their first flip, and have sold
 }
 
 test "the master shows the flips that take gold's takings" {
-  tab = open_muted(pick: simstr)
+  tab = open_shop(pick: simstr)
   watch_master(tab)
   expect tab.texts(css(".marks div")) == ["The chef takes $6.05"]
   for (first, last) in simstr_master {
@@ -58,7 +58,7 @@ test "the master shows the flips that take gold's takings" {
 
 test "following them wins gold, and skipping the opening sale falls short" {
   set_time_limit(120s)
-  tab = open_muted(pick: simstr)
+  tab = open_shop(pick: simstr)
   expect tops(tab) == "SIMSTR"
   sells_first = each(true, false)
   if sells_first { tab.click("Sell SIM") }
@@ -73,10 +73,8 @@ test "following them wins gold, and skipping the opening sale falls short" {
 
 test "a gold that was recorded at lower takings is still a gold" {
   special = `{"daily":"2027-07-29"}`
-  tab = open_muted(pick: special)
   best = `{"stars":3,"cents":585,"rosette":"gold"}`
-  tab.store(:local, "records", "\{\"bests\":[[{special},{best}]],\"given_up\":[]}")
-  tab.reload()
+  tab = open_shop(pick: special, records: "\{\"bests\":[[{special},{best}]],\"given_up\":[]}")
   tab.click("Watch the master")
   expect tab.count(css("dialog")) == 0 and tab.texts(css(".till h2")) == ["The master's recipe"]
   expect tab.texts(css(".marks div")) == ["The chef takes $4.60", "Your best $5.85"]

@@ -1,6 +1,6 @@
 import test_tabs { BrowserTab, css, wait }
 import ./menu { Pick }
-import ./playing { cook, open_muted }
+import ./playing { cook, open_shop }
 
 with test_tabs
 
@@ -16,7 +16,7 @@ test "four tickets fit a phone that's 320 pixels wide, before and after they're 
   set_time_limit(120s)
   number = each(16, 17, 18)
   batch = Pick.numbered(number).batch()
-  tab = open_muted(pick: "\{\"numbered\":{number}}")
+  tab = open_shop(pick: "\{\"numbered\":{number}}")
   tab.resize(320, 640)
   expect tab.texts(css(".ticket strong")) == batch.orders()
   expect_on_screen(tab, 320.0)

@@ -1,12 +1,19 @@
 // Steps and readings that the page tests share.
 import test_tabs { BrowserTab, css, open_blank_tab }
 
-// Opens the page, on the batch that's given as it's saved, if any. With the sound off, a test
-// doesn't need Chromium, and is much quicker.
-pub fn open_muted(pick: Str? = none) -> BrowserTab {
+// Opens the page with these saved, each as the page would write it. A `pick` is short for a session
+// with no steps. With the sound off, a test doesn't need Chromium, and is much quicker.
+pub fn open_shop(
+  pick: Str? = none,
+  session: Str? = none,
+  records: Str? = none,
+  has_sound: Bool = false,
+) -> BrowserTab {
   tab = open_blank_tab()
-  tab.store(:local, "muted", "true")
-  if pick is some(saved) { tab.store(:local, "session", "\{\"pick\":{saved}}") }
+  if not has_sound { tab.store(:local, "muted", "true") }
+  if pick is some(text) { tab.store(:local, "session", "\{\"pick\":{text}}") }
+  if session is some(text) { tab.store(:local, "session", text) }
+  if records is some(text) { tab.store(:local, "records", text) }
   tab.visit("/")
   tab
 }

@@ -3,7 +3,7 @@ import test_tabs { BrowserTab, css, open_tab }
 import ./master { Master }
 import ./menu { Pick }
 import ./playing {
-  award, cook, cook_first_batch, first_master, first_recipe, flip, open_muted, tops,
+  award, cook, cook_first_batch, first_master, first_recipe, flip, open_shop, tops,
 }
 
 with test_tabs
@@ -33,7 +33,7 @@ test "Next batch leads from batch 17 to batch 18, and from a special to a surpri
   (saved, next) =
     each((`{"numbered":17}`, "Batch 18"), (`{"daily":"2027-03-01"}`, "Surprise batch"))
   pick = json.try_decode<Pick>(saved) else panic("that's a pick")
-  tab = open_muted(pick: saved)
+  tab = open_shop(pick: saved)
   cook(tab, pick.batch().recipe.map(run => (run.first + 1, run.last + 1)))
   tab.click("Serve")
   tab.click("Next batch")
@@ -98,7 +98,7 @@ test "frying first and selling golden words beats the chef" {
 }
 
 test "the chef's flips win no rosette, by 5¢" {
-  tab = open_muted()
+  tab = open_shop()
   cook(tab, first_recipe)
   tab.click("Serve")
   expect heading(tab)[0] == "Three stars" and sums(tab)[2] == "Your total $4.75"
@@ -113,14 +113,14 @@ test "the receipt names the rosette, and how much more the next needs" {
     (first_master, "$10.00", ["Gold rosette"]),
   )
 
-  tab = open_muted()
+  tab = open_shop()
   cook(tab, flips)
   tab.click("Serve")
   expect (sums(tab)[2], award(tab)) == ("Your total {total}", said)
 }
 
 test "two stars win no rosette, however much they take" {
-  tab = open_muted()
+  tab = open_shop()
   cook(tab, [(1, 4)])
   flip(tab, 4, 5)
   cook(tab, [(1, 6), (2, 3), (5, 5), (1, 6)])
@@ -131,7 +131,7 @@ test "two stars win no rosette, however much they take" {
 
 test "a surprise shows its rosette, and records nothing" {
   pick = Pick.surprise(8)
-  tab = open_muted(pick: json.encode(pick))
+  tab = open_shop(pick: json.encode(pick))
   cook(tab, Master(pick.batch()).recipe.map(run => (run.first + 1, run.last + 1)))
   tab.click("Serve")
   expect award(tab) == ["Gold rosette"] and tab.stored(:local, "records") is none

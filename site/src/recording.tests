@@ -1,22 +1,13 @@
 // The rosettes that serving and leaving record, and how the menu shows them.
-import test_tabs { BrowserTab, css, open_blank_tab, wait }
+import test_tabs { css, wait }
 import ./playing {
-  choices, choose, cook, first_master, first_recipe, flip, open_muted, rosette_marks, standing,
-  tops,
+  choices, choose, cook, first_master, first_recipe, flip, open_shop, rosette_marks, standing, tops,
 }
 
 with test_tabs
 
-fn open_with_results(bests: [Str]) -> BrowserTab {
-  tab = open_blank_tab()
-  tab.store(:local, "muted", "true")
-  tab.store(:local, "records", "\{\"bests\":[{bests.join(",")}]}")
-  tab.visit("/")
-  tab
-}
-
 test "leaving wins bronze with the words that still show, and a worse game doesn't lower it" {
-  tab = open_muted()
+  tab = open_shop()
   cook(tab, first_recipe)
   flip(tab, 3, 5)
   expect tops(tab) == "MARTOB"
@@ -33,7 +24,7 @@ test "leaving wins bronze with the words that still show, and a worse game doesn
 }
 
 test "one game's stars and another's takings don't make a rosette" {
-  tab = open_muted()
+  tab = open_shop()
   cook(tab, [(1, 4)])
   flip(tab, 4, 5)
   cook(tab, [(1, 6), (2, 3), (5, 5), (1, 6)])
@@ -47,7 +38,7 @@ test "one game's stars and another's takings don't make a rosette" {
 }
 
 test "a result from before there were rosettes has none, until a game wins its own" {
-  tab = open_with_results([`[{"numbered":1},{"stars":3,"cents":990}]`])
+  tab = open_shop(records: `{"bests":[[{"numbered":1},{"stars":3,"cents":990}]]}`)
   wait(2s)
   expect standing(tab) == ("GLAZED ★ ★ ★ Best $9.90", "0 gold, 0 silver, 0 bronze")
   cook(tab, first_recipe)
@@ -60,7 +51,7 @@ test "a result from before there were rosettes has none, until a game wins its o
 
 test "a game wins the same whether it's served or left, even before the master is found" {
   set_time_limit(120s)
-  tab = open_muted()
+  tab = open_shop()
   cook(tab, first_master[..9])
   flip(tab, 3, 6)
   tab.reload()
@@ -75,7 +66,7 @@ test "a game wins the same whether it's served or left, even before the master i
 }
 
 test "a better rosette that this tab hasn't heard of isn't lowered" {
-  tab = open_muted()
+  tab = open_shop()
   cook(tab, first_recipe + [(3, 5)])
   theirs = `{"bests":[[{"numbered":1},{"stars":3,"cents":800,"rosette":"silver"}]]}`
   tab.store(:local, "records", theirs, is_heard: false)
@@ -84,14 +75,15 @@ test "a better rosette that this tab hasn't heard of isn't lowered" {
 }
 
 test "the menu names each rosette, to a screen reader too, and counts only the numbered batches" {
-  tab = open_with_results([
+  bests = [
     `[{"numbered":1},{"stars":3,"cents":940,"rosette":"gold"}]`,
     `[{"numbered":2},{"stars":3,"cents":700,"rosette":"silver"}]`,
     `[{"numbered":3},{"stars":3,"cents":800,"rosette":"silver"}]`,
     `[{"numbered":18},{"stars":3,"cents":440,"rosette":"bronze"}]`,
     `[{"daily":"2027-03-01"},{"stars":3,"cents":999,"rosette":"gold"}]`,
-  ])
+  ]
 
+  tab = open_shop(records: "\{\"bests\":[{bests.join(",")}]}")
   expect standing(tab).1 == "1 gold, 2 silver, 1 bronze"
   tab.click("Menu")
   expect choices(tab)[1] == "SUGARY ★ ★ ★ Best $7.00 Silver"

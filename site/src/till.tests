@@ -3,19 +3,19 @@ import test_tabs { wait }
 import time
 import ./master { Master }
 import ./menu { Pick }
-import ./playing { choose, flip, open_muted, rosette_marks, tops }
+import ./playing { choose, flip, open_shop, rosette_marks, tops }
 import ./prices { money }
 
 with test_tabs
 
 test "the till gives the takings that each rosette needs" {
-  tab = open_muted()
+  tab = open_shop()
   wait(2s)
   expect rosette_marks(tab) == ["Bronze $4.80", "Silver $7.40", "Gold $10.00"]
 }
 
 test "a batch can be played before its master is found, and never shows another's marks" {
-  tab = open_muted()
+  tab = open_shop()
   wait(2s)
   choose(tab, "Batch 18")
   expect rosette_marks(tab) == ["Bronze $4.40", "Silver …", "Gold …"]
@@ -30,7 +30,7 @@ test "a batch can be played before its master is found, and never shows another'
 test "a master takes the same on both" {
   today = time.Date.parse("2027-01-09") else panic("that's a date")
   pick = each(Pick.numbered(18), Pick.daily(today), Pick.surprise(4_294_967_295))
-  tab = open_muted(pick: json.encode(pick))
+  tab = open_shop(pick: json.encode(pick))
   wait(2s)
   expect rosette_marks(tab)[2] == "Gold {money(Master(pick.batch()).cents)}"
 }

@@ -1,6 +1,6 @@
 // What the till keeps in sight as the sales pile up.
-import test_tabs { BoundingBox, BrowserTab, css, open_blank_tab, wait }
-import ./playing { cook, first_master, goals, open_muted, rosette_marks, till }
+import test_tabs { BoundingBox, BrowserTab, css, wait }
+import ./playing { cook, first_master, goals, open_shop, rosette_marks, till }
 
 with test_tabs
 
@@ -32,7 +32,7 @@ fn readable(tab: BrowserTab) -> List<Text> {
 }
 
 fn after_a_rich_game(width: Int, height: Int) -> BrowserTab {
-  tab = open_muted()
+  tab = open_shop()
   tab.resize(width, height)
   cook(tab, first_master)
   wait(2s)
@@ -73,11 +73,7 @@ test "the fullest till keeps them in sight too, and so does the master's recipe"
   set_time_limit(120s)
   special = `{"daily":"2027-01-12"}`
   best = "[{special},\{\"stars\":1,\"cents\":150}]"
-  tab = open_blank_tab()
-  tab.store(:local, "muted", "true")
-  tab.store(:local, "session", "\{\"pick\":{special}}")
-  tab.store(:local, "records", "\{\"bests\":[{best}],\"given_up\":[{special}]}")
-  tab.visit("/")
+  tab = open_shop(pick: special, records: "\{\"bests\":[{best}],\"given_up\":[{special}]}")
   tab.resize(1280, 800)
   tab.click("Watch the master")
   tab.click("Watch, and give up gold")

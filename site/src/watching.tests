@@ -4,7 +4,7 @@ import test_tabs { BrowserTab, css, wait }
 import ./master { Master }
 import ./menu { Pick }
 import ./playing {
-  award, choose, cook, first_master, flip, goals, open_muted, standing, status, till, tops,
+  award, choose, cook, first_master, flip, goals, open_shop, standing, status, till, tops,
 }
 
 with test_tabs
@@ -35,7 +35,7 @@ fn serve(tab: BrowserTab) -> List<Text> {
 }
 
 test "declining changes nothing, and keys don't reach the batch from the question" {
-  tab = open_muted()
+  tab = open_shop()
   flip(tab, 1, 4)
   session = tab.stored(:local, "session")
   tab.click("Watch the master")
@@ -47,7 +47,7 @@ test "declining changes nothing, and keys don't reach the batch from the questio
 }
 
 test "the question says what watching costs, or that the gold has already been given up" {
-  tab = open_muted()
+  tab = open_shop()
   tab.click("Watch the master")
   expect tab.texts(css("dialog p"))
     == ["Watching gives up this batch's gold for good. Its games will then win silver at most."]
@@ -59,7 +59,7 @@ test "the question says what watching costs, or that the gold has already been g
 }
 
 test "agreeing shows the recipe, records the player's game, and keeps it open" {
-  tab = open_muted()
+  tab = open_shop()
   flip(tab, 1, 4)
   tab.click("Watch the master")
   tab.click(decline)
@@ -82,7 +82,7 @@ test "agreeing shows the recipe, records the player's game, and keeps it open" {
 
 test "that batch then wins silver at most, after Undo, a reload and Start over too" {
   set_time_limit(120s)
-  tab = open_muted()
+  tab = open_shop()
   cook(tab, [(1, 4), (4, 5)])
   watch_and_return(tab)
   tab.click("Undo")
@@ -107,7 +107,7 @@ fn flips_of(pick: Pick) -> List<(Int, Int)> {
 
 test "it asks nothing once this game has won gold, or a recorded one has" {
   set_time_limit(120s)
-  tab = open_muted()
+  tab = open_shop()
   cook(tab, first_master[..9])
   flip(tab, 3, 6)
   tab.click("Watch the master")
@@ -122,7 +122,7 @@ test "it asks nothing once this game has won gold, or a recorded one has" {
 
 test "a surprise's gold is given up too, and still no result is recorded" {
   set_time_limit(120s)
-  tab = open_muted(pick: json.encode(Pick.surprise(8)))
+  tab = open_shop(pick: json.encode(Pick.surprise(8)))
   watch_and_return(tab)
   tab.reload()
   cook(tab, flips_of(:surprise(8)))
@@ -133,7 +133,7 @@ test "a surprise's gold is given up too, and still no result is recorded" {
 }
 
 test "the chef and the hints cost nothing" {
-  tab = open_muted()
+  tab = open_shop()
   tab.click("Hint")
   tab.click("Watch the chef")
   tab.click("Return to my batch")
@@ -143,7 +143,7 @@ test "the chef and the hints cost nothing" {
 
 test "it holds in another tab" {
   set_time_limit(120s)
-  (first, second) = (open_muted(), open_muted())
+  (first, second) = (open_shop(), open_shop())
   watch_and_return(first)
   wait(1s)
   expect has_given_up(second) and not is_watching(second)
@@ -154,7 +154,7 @@ test "it holds in another tab" {
 test "and in one that never heard of it" {
   set_time_limit(120s)
   pick = each(Pick.numbered(1), Pick.surprise(8))
-  tab = open_muted(pick: json.encode(pick))
+  tab = open_shop(pick: json.encode(pick))
   cook(tab, flips_of(pick))
   tab.store(:local, "records", "\{\"given_up\":[{json.encode(pick)}]}", is_heard: false)
   expect serve(tab) == ["Silver rosette", given_up]
@@ -162,7 +162,7 @@ test "and in one that never heard of it" {
 }
 
 test "a gold that another tab has won is never given up" {
-  tab = open_muted()
+  tab = open_shop()
   is_won_first = each(true, false)
   if not is_won_first { tab.click("Watch the master") }
   theirs = `{"bests":[[{"numbered":1},{"stars":3,"cents":940,"rosette":"gold"}]]}`
@@ -175,7 +175,7 @@ const two_flips = `{"steps":[{"flip":{"first":0,"last":3}},{"flip":{"first":3,"l
 
 test "a tab that's behind only catches up, whether it missed a flip before it asked or after" {
   set_time_limit(120s)
-  tab = open_muted()
+  tab = open_shop()
   flip(tab, 1, 4)
   is_missed_first = each(true, false)
   if not is_missed_first { tab.click("Watch the master") }
@@ -190,7 +190,7 @@ test "a tab that's behind only catches up, whether it missed a flip before it as
 }
 
 test "the question goes when another tab changes the game" {
-  tab = open_muted()
+  tab = open_shop()
   flip(tab, 1, 4)
   tab.click("Watch the master")
   expect is_asking(tab)
@@ -199,7 +199,7 @@ test "the question goes when another tab changes the game" {
 }
 
 test "another batch's master isn't shown for free by opening it meanwhile" {
-  tab = open_muted()
+  tab = open_shop()
   tab.click("Watch the master")
   tab.click(agree)
   tab.click("Next flip")
@@ -208,7 +208,7 @@ test "another batch's master isn't shown for free by opening it meanwhile" {
 }
 
 test "gold stays given up for this visit when nothing can be saved" {
-  tab = open_muted()
+  tab = open_shop()
   tab.set_storage_full(true)
   flip(tab, 1, 4)
   watch_and_return(tab)
@@ -219,7 +219,7 @@ test "gold stays given up for this visit when nothing can be saved" {
 }
 
 test "How to play explains the rosettes, and what watching costs" {
-  tab = open_muted()
+  tab = open_shop()
   tab.click("How to play")
   expect tab.texts(css("dialog .rosettes li")) == [
     "Bronze: more than the chef's.",
@@ -231,7 +231,7 @@ test "How to play explains the rosettes, and what watching costs" {
 
 test "the question, the master's recipe and the rosettes fit a small phone" {
   set_time_limit(120s)
-  tab = open_muted()
+  tab = open_shop()
   tab.resize(340, 700)
   tab.click("Watch the master")
   question = tab.bounding_box(css("dialog"))

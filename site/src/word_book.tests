@@ -1,5 +1,5 @@
 import test_tabs { BrowserTab, css, open_tab }
-import ./playing { cook, first_recipe, flip, open_muted, tops }
+import ./playing { cook, first_recipe, flip, open_shop, tops }
 
 with test_tabs
 
@@ -26,7 +26,7 @@ fn near(tab: BrowserTab) -> Text {
 }
 
 test "it begins with the words one and two flips away, in the player's own game" {
-  tab = open_muted()
+  tab = open_shop()
   cook(tab, [(1, 4), (6, 6), (6, 6), (6, 6)])
   expect tops(tab) == "GLAZEO"
   lists = "One flip away GRAZE GLAD GLAM LAMB RAZE LAB LAD LAM Two flips away DAZE ART BAR"
@@ -40,14 +40,14 @@ test "it begins with the words one and two flips away, in the player's own game"
 }
 
 test "one list may be empty" {
-  tab = open_muted()
+  tab = open_shop()
   cook(tab, first_recipe)
   expect tops(tab) == "MADGLB"
   expect near(tab) == "One flip away MART ART MAR MAT Two flips away No word is two flips away."
 }
 
 test "Words says so when no word is one flip away, and still lists those two away" {
-  tab = open_muted()
+  tab = open_shop()
   flip(tab, 1, 2)
   flip(tab, 6, 6)
   expect tops(tab) == "AZRTEO"
@@ -57,7 +57,7 @@ test "Words says so when no word is one flip away, and still lists those two awa
 }
 
 test "no word is within reach of a burnt row" {
-  tab = open_muted()
+  tab = open_shop()
   cook(tab, List.filled(6, (6, 6)))
   expect tab.is_visible("Burnt on flip 6") and near(tab) == "No word is within two flips."
 }
