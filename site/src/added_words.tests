@@ -1,8 +1,8 @@
 // The words that were added after batches had been dealt, and games and results had been saved.
 import test_tabs { BrowserTab, css }
 import ./playing {
-  award, choose, cook, first_master, flip, goals, open_shop, rosette_marks, standing, status, till,
-  tops,
+  award, choose, cook, expect_menu, first_master, flip, goals, open_shop, read_menu, rosette_marks,
+  status, till, tops,
 }
 
 with test_tabs
@@ -34,7 +34,7 @@ test "one that still shows counts as sold when the game is served or left" {
     choose(tab, "Batch 2")
   }
 
-  expect standing(tab).0 == "GLAZED ★ ★ ☆ Best $5.00"
+  expect read_menu(tab).batches[0] == "GLAZED ★ ★ ☆ Best $5.00"
 }
 
 test "one sells once, until Undo takes the sale back" {
@@ -74,9 +74,9 @@ test "a game that was saved before them doesn't gain a sale" {
 
 test "a gold that was won before them is kept, and the master is still free to watch" {
   saved = `{"bests":[[{"numbered":1},{"stars":3,"cents":940,"rosette":"gold"}]],"given_up":[]}`
-  kept = (Text("GLAZED ★ ★ ★ Best $9.40 Gold"), Text("1 gold, 0 silver, 0 bronze"))
   tab = open_shop(records: saved)
-  expect standing(tab) == kept
+  expect_menu(tab, "3 of 54 stars, 1 gold, 0 silver, 0 bronze", ["GLAZED ★ ★ ★ Best $9.40 Gold"])
+  kept = read_menu(tab)
   tab.click("Watch the master")
   expect tab.count(css("dialog")) == 0
   for _ in first_master { tab.click("Next flip") }
@@ -93,7 +93,7 @@ test "a gold that was won before them is kept, and the master is still free to w
   tab.click("Serve")
   expect award(tab) == ["Silver rosette", "Gold needs 60¢ more."]
   tab.click("Close")
-  expect standing(tab) == kept and tab.stored(:local, "records") == saved
+  expect read_menu(tab) == kept and tab.stored(:local, "records") == saved
 }
 
 // This special opens as SGOABS.

@@ -1,5 +1,5 @@
 import test_tabs { BrowserTab, css, open_tab, role, wait }
-import ./playing { choices, flip, gauges, open_shop, status, till, tops }
+import ./playing { flip, gauges, open_shop, read_menu, status, till, tops }
 
 with test_tabs
 
@@ -65,8 +65,8 @@ test "a tab that's behind only catches up with a different game of the same leng
     expect tops(tab) == "BLATED" and tab.is_visible("1 flip, of 10 at most")
   }
 
-  behind.click("Menu")
-  expect choices(behind)[0] == "GLAZED ☆ ☆ ☆ Batch 1" and behind.stored(:local, "records") is none
+  expect read_menu(behind).batches[0] == "GLAZED ☆ ☆ ☆ Batch 1"
+  expect behind.stored(:local, "records") is none
 }
 
 test "no button changes a game that its tab hasn't shown, or records the one that it has" {

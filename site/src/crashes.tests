@@ -1,6 +1,6 @@
 // A crash puts the browser's local storage back as it was at some earlier time.
 import test_tabs { BrowserTab, css, wait }
-import ./playing { choices, choose, cook, first_master, open_shop }
+import ./playing { choose, cook, first_master, open_shop, read_menu }
 
 with test_tabs
 
@@ -27,13 +27,11 @@ fn watch_master(tab: BrowserTab, batch: Opened) {
   tab.click("Return to my batch")
 }
 
-// Each batch's line on the menu, and whether its gold has been given up.
-fn achievements(tab: BrowserTab) -> List<(Text, Bool)> {
+// Whether the gold has been given up, on batch 1 and on batch 2.
+fn golds_given_up(tab: BrowserTab) -> List<Bool> {
   List.filled_by(2, i => {
-    tab.click("Menu")
-    line = choices(tab)[i]
-    tab.click("Batch {i + 1}")
-    (line, tab.count(css(".till .given-up")) > 0)
+    choose(tab, "Batch {i + 1}")
+    tab.count(css(".till .given-up")) > 0
   })
 }
 
@@ -66,10 +64,10 @@ test "however far back a crash goes, every result and given-up gold is as it was
       :give_up_gold(batch) => watch_master(tab, batch)
     }
 
-    before = achievements(tab)
+    before = (read_menu(tab), golds_given_up(tab))
     for on_disk in earlier {
       crash(tab, on_disk)
-      expect achievements(tab) == before
+      expect (read_menu(tab), golds_given_up(tab)) == before
     }
   }
 }
@@ -80,7 +78,8 @@ test "a result from before there was a copy outlasts a crash too, once the page 
   saved = `{"bests":[[{"numbered":2},{"stars":2,"cents":300}]],"given_up":[{"numbered":1}]}`
   tab.store(:local, "records", saved)
   crash(tab, on_disk)
-  expect achievements(tab) == [("GLAZED ☆ ☆ ☆ Batch 1", true), ("SUGARY ★ ★ ☆ Best $3.00", false)]
+  expect read_menu(tab).batches[..2] == ["GLAZED ☆ ☆ ☆ Batch 1", "SUGARY ★ ★ ☆ Best $3.00"]
+  expect golds_given_up(tab) == [true, false]
 }
 
 test "what two tabs record at the same moment is kept, though one save replaces the other" {
@@ -89,7 +88,6 @@ test "what two tabs record at the same moment is kept, though one save replaces 
   second.store(:local, "records", `{"bests":[[{"numbered":2},{"stars":2,"cents":300}]]}`)
   wait(1s)
   for tab in [first, second] {
-    expect achievements(tab).map(it => it.0)
-      == ["GLAZED ★ ☆ ☆ Best $2.15", "SUGARY ★ ★ ☆ Best $3.00"]
+    expect read_menu(tab).batches[..2] == ["GLAZED ★ ☆ ☆ Best $2.15", "SUGARY ★ ★ ☆ Best $3.00"]
   }
 }

@@ -1,22 +1,13 @@
 // Saved results that can't all be read.
 import json
 import test_tabs { BrowserTab, css }
-import ./playing { choices, choose, cook, first_master, open_shop }
+import ./playing {
+  Menu, choose, cook, damage_warning, expect_menu, first_master, open_shop, read_menu,
+}
 import ./records { Best, Records }
 import ./rosettes { Rosette }
 
 with test_tabs
-
-const warning = "Some saved results couldn't be read."
-
-// The menu's count of stars and rosettes, and whether it warns.
-fn summary(tab: BrowserTab) -> (Text, Bool) {
-  tab.click("Menu")
-  tally = tab.texts(css(".tally, .rosette-tally li")).join(", ")
-  warns = tab.has_text(css("dialog"), warning)
-  tab.click("Close")
-  (tally, warns)
-}
 
 fn serve_rich_game(tab: BrowserTab) {
   cook(tab, first_master)
@@ -32,12 +23,10 @@ const one_damaged = `{"bests":[[{"numbered":2},{"stars":3,"cents":940,"rosette":
 
 test "one impossible result is ignored, and the rest outlast the next save" {
   tab = open_shop(records: one_damaged)
-  expect summary(tab) == ("5 of 54 stars, 1 gold, 0 silver, 0 bronze", true)
-  tab.click("Menu")
-  expect choices(tab)[3] == "BATTER ☆ ☆ ☆ Batch 4"
-  tab.click("Close")
+  expect_menu(tab, "5 of 54 stars, 1 gold, 0 silver, 0 bronze", warns: true)
+  expect read_menu(tab).batches[3] == "BATTER ☆ ☆ ☆ Batch 4"
   serve_rich_game(tab)
-  expect summary(tab) == ("8 of 54 stars, 1 gold, 1 silver, 0 bronze", false)
+  expect_menu(tab, "8 of 54 stars, 1 gold, 1 silver, 0 bronze")
 }
 
 test "the batch whose result was damaged records its next as usual" {
@@ -46,22 +35,21 @@ test "the batch whose result was damaged records its next as usual" {
   cook(tab, [(3, 3), (2, 5)])
   tab.click("Serve")
   tab.reload()
-  tab.click("Menu")
-  expect choices(tab)[3] == "BATTER ★ ★ ☆ Best $2.15"
+  expect read_menu(tab).batches[3] == "BATTER ★ ★ ☆ Best $2.15"
 }
 
 test "there's no warning when all can be read, or nothing is saved" {
-  expect summary(open_shop()) == ("0 of 54 stars, 0 gold, 0 silver, 0 bronze", false)
+  expect_menu(open_shop(), "0 of 54 stars, 0 gold, 0 silver, 0 bronze")
   tab = open_shop(records: one_damaged.replace(impossible, ""))
-  expect summary(tab) == ("5 of 54 stars, 1 gold, 0 silver, 0 bronze", false)
+  expect_menu(tab, "5 of 54 stars, 1 gold, 0 silver, 0 bronze")
 }
 
 test "if nothing can be read, the page warns, starts afresh and keeps the old text" {
   text = each(`{"bes`, `{"bests":[[{"numbered":4},{"stars":4}]]}`)
   tab = open_shop(records: text)
-  expect summary(tab) == ("0 of 54 stars, 0 gold, 0 silver, 0 bronze", true)
+  expect_menu(tab, "0 of 54 stars, 0 gold, 0 silver, 0 bronze", warns: true)
   serve_rich_game(tab)
-  expect summary(tab) == ("3 of 54 stars, 1 gold, 0 silver, 0 bronze", false)
+  expect_menu(tab, "3 of 54 stars, 1 gold, 0 silver, 0 bronze")
   expect tab.stored(:local, "records.unread") == text
 }
 
@@ -70,9 +58,9 @@ test "the warning outlasts a reload, and giving up a gold, which isn't a result"
   choose(tab, "Batch 3")
   tab.click("Watch the master")
   tab.click("Watch, and give up gold")
-  expect summary(tab).1
+  expect read_menu(tab).warns
   tab.reload()
-  expect summary(tab).1 and tab.count(css(".till .given-up")) == 1
+  expect read_menu(tab).warns and tab.count(css(".till .given-up")) == 1
 }
 
 test "an open menu warns as soon as the saved text is damaged, and stops if it's put right" {
@@ -80,9 +68,9 @@ test "an open menu warns as soon as the saved text is damaged, and stops if it's
   tab = open_shop(records: sound)
   tab.click("Menu")
   tab.store(:local, "records", each(one_damaged, `{"bes`))
-  expect tab.is_visible(warning)
+  expect tab.is_visible(damage_warning)
   tab.store(:local, "records", sound)
-  expect not tab.is_visible(warning)
+  expect not tab.is_visible(damage_warning)
 }
 
 test "the warning outlasts a result that couldn't be saved over the damaged text" {
@@ -90,7 +78,7 @@ test "the warning outlasts a result that couldn't be saved over the damaged text
   tab.set_storage_full(true)
   cook(tab, first_master[..1])
   tab.click("Start over")
-  expect summary(tab) == ("6 of 54 stars, 1 gold, 0 silver, 0 bronze", true)
+  expect_menu(tab, "6 of 54 stars, 1 gold, 0 silver, 0 bronze", warns: true)
 }
 
 // The last three leave a text that isn't JSON.
@@ -141,7 +129,7 @@ test "whichever entries are damaged, and however, just those are ignored" (
     records: "\{\"bests\":[{bests.join(",")}],\"given_up\":[{golds.join(",")}{ending}"
   )
 
-  (tally, warns) = summary(tab)
+  Menu { tally, warns, .. } = read_menu(tab)
   expect tally.starts_with("{sound.bests.values().sum(it => it.stars)} of 54 stars")
   expect warns == (sound.bests.size < bests.size or sound.given_up.size < golds.size)
 
@@ -161,17 +149,17 @@ test "a result that's damaged in one of its two places is taken from the other, 
   }
 
   tab.reload()
-  expect summary(tab) == ("6 of 54 stars, 1 gold, 0 silver, 0 bronze", true)
+  expect_menu(tab, "6 of 54 stars, 1 gold, 0 silver, 0 bronze", warns: true)
   cook(tab, first_master[..1])
   tab.click("Start over")
   tab.reload()
-  expect summary(tab) == ("7 of 54 stars, 1 gold, 0 silver, 0 bronze", false)
+  expect_menu(tab, "7 of 54 stars, 1 gold, 0 silver, 0 bronze")
 }
 
 test "a crash costs no more for a damaged entry in the copy" {
   tab = open_shop()
   tab.store_file("records", one_damaged.bytes)
   tab.reload()
-  expect summary(tab) == ("5 of 54 stars, 1 gold, 0 silver, 0 bronze", true)
+  expect_menu(tab, "5 of 54 stars, 1 gold, 0 silver, 0 bronze", warns: true)
   expect tab.count(css(".till .given-up")) == 1
 }

@@ -3,19 +3,11 @@ import json
 import test_tabs { BrowserTab, css, wait }
 import time
 import ./menu { Pick }
-import ./playing { choices, choose, cook_first_batch, first_recipe, flip, open_shop, till, tops }
-
-with test_tabs
-
-// What the menu says of batches 1 and 2, and its tally.
-fn results(tab: BrowserTab) -> List<Text> {
-  tab.click("Menu")
-  shown = choices(tab)[..2] + tab.texts(css(".tally"))
-  tab.click("Close")
-  shown
+import ./playing {
+  choose, cook_first_batch, expect_menu, first_recipe, flip, open_shop, read_menu, till, tops,
 }
 
-const no_results: List<Text> = ["GLAZED ☆ ☆ ☆ Batch 1", "SUGARY ☆ ☆ ☆ Batch 2", "0 of 54 stars"]
+with test_tabs
 
 test "choosing another batch keeps the stars, and shows no receipt" {
   tab = open_shop()
@@ -26,10 +18,13 @@ test "choosing another batch keeps the stars, and shows no receipt" {
 
   choose(tab, "Batch 2")
   expect tops(tab) == "SESPEY" and tab.count(css("dialog")) == 0
-  kept: List<Text> = ["GLAZED ★ ★ ★ Best $4.75", "SUGARY ☆ ☆ ☆ Batch 2", "3 of 54 stars"]
-  expect results(tab) == kept
+  expect_menu(tab, "3 of 54 stars, 0 gold, 0 silver, 0 bronze", [
+    "GLAZED ★ ★ ★ Best $4.75",
+    "SUGARY ☆ ☆ ☆ Batch 2",
+  ])
+  kept = read_menu(tab)
   tab.reload()
-  expect results(tab) == kept
+  expect read_menu(tab) == kept
 }
 
 test "so do Start over and Surprise me, and words that are still showing count as sold" {
@@ -37,13 +32,13 @@ test "so do Start over and Surprise me, and words that are still showing count a
   flip(tab, 1, 4)
   tab.click("Start over")
   expect tops(tab) == "BSRTED" and till(tab) == ["Tips for even frying 0¢", "Total 0¢"]
-  expect tab.count(css("dialog")) == 0 and results(tab)[0] == "GLAZED ★ ☆ ☆ Best $2.15"
+  expect tab.count(css("dialog")) == 0 and read_menu(tab).batches[0] == "GLAZED ★ ☆ ☆ Best $2.15"
   flip(tab, 1, 4)
   tab.click("Sell all")
   flip(tab, 4, 5)
   choose(tab, "Surprise me")
   expect tab.is_visible("Surprise batch") and tab.count(css("dialog")) == 0
-  expect results(tab)[0] == "GLAZED ★ ★ ☆ Best $2.90"
+  expect read_menu(tab).batches[0] == "GLAZED ★ ★ ☆ Best $2.90"
 }
 
 test "a game that was undone or burnt has no stars, and records nothing" {
@@ -51,13 +46,17 @@ test "a game that was undone or burnt has no stars, and records nothing" {
   cook_first_batch(tab, flips: 1)
   tab.click("Undo")
   choose(tab, "Batch 2")
-  expect results(tab) == no_results
+  expect_menu(tab, "0 of 54 stars, 0 gold, 0 silver, 0 bronze", [
+    "GLAZED ☆ ☆ ☆ Batch 1",
+    "SUGARY ☆ ☆ ☆ Batch 2",
+  ])
+  unplayed = read_menu(tab)
   choose(tab, "Batch 1")
   cook_first_batch(tab, flips: 1)
   for _ in 0..5 { flip(tab, 6, 6) }
   expect tab.is_visible("Burnt on flip 6")
   tab.click("Start over")
-  expect results(tab) == no_results and tab.stored(:local, "records") is none
+  expect read_menu(tab) == unplayed and tab.stored(:local, "records") is none
 }
 
 test "a reload and choosing the batch that's already open record nothing" {
@@ -98,7 +97,7 @@ test "while the chef's recipe is on show, it's the player's own game that's reco
   tab.click("Watch the chef")
   for _ in 0..8 { tab.click("Next flip") }
   choose(tab, "Batch 2")
-  expect results(tab)[0] == expected
+  expect read_menu(tab).batches[0] == expected
 }
 
 test "leaving never lowers a best result, even one that this tab hasn't heard of" {
@@ -107,12 +106,15 @@ test "leaving never lowers a best result, even one that this tab hasn't heard of
   theirs = [`[{"numbered":1},{"stars":1,"cents":400}]`, `[{"numbered":2},{"stars":3,"cents":500}]`]
   tab.store(:local, "records", "\{\"bests\":[{theirs.join(",")}]}", is_heard: each(true, false))
   tab.click("Start over")
-  kept: List<Text> = ["GLAZED ★ ★ ☆ Best $4.00", "SUGARY ★ ★ ★ Best $5.00", "5 of 54 stars"]
-  expect results(tab) == kept
+  expect_menu(tab, "5 of 54 stars, 0 gold, 0 silver, 0 bronze", [
+    "GLAZED ★ ★ ☆ Best $4.00",
+    "SUGARY ★ ★ ★ Best $5.00",
+  ])
+  kept = read_menu(tab)
   flip(tab, 1, 4)
   tab.click("Start over")
   tab.reload()
-  expect results(tab) == kept
+  expect read_menu(tab) == kept
 }
 
 test "another tab sees the result, and doesn't record it against the next batch" {
@@ -123,7 +125,10 @@ test "another tab sees the result, and doesn't record it against the next batch"
   choose(second, "Batch 2")
   wait(1s)
   expect tops(first) == "SESPEY"
-  expect results(first) == ["GLAZED ★ ☆ ☆ Best $2.15", "SUGARY ☆ ☆ ☆ Batch 2", "1 of 54 stars"]
+  expect_menu(first, "1 of 54 stars, 0 gold, 0 silver, 0 bronze", [
+    "GLAZED ★ ☆ ☆ Best $2.15",
+    "SUGARY ☆ ☆ ☆ Batch 2",
+  ])
 }
 
 test "the stars last for this visit when nothing can be saved" {
@@ -131,7 +136,7 @@ test "the stars last for this visit when nothing can be saved" {
   tab.set_storage_full(true)
   flip(tab, 1, 4)
   choose(tab, "Batch 2")
-  expect tops(tab) == "SESPEY" and results(tab)[0] == "GLAZED ★ ☆ ☆ Best $2.15"
+  expect tops(tab) == "SESPEY" and read_menu(tab).batches[0] == "GLAZED ★ ☆ ☆ Best $2.15"
 }
 
 test "How to play says so" {

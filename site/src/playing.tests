@@ -57,12 +57,29 @@ pub fn cook(tab: BrowserTab, flips: [(Int, Int)]) {
   }
 }
 
-// What the menu says of batch 1, and its count of each rosette.
-pub fn standing(tab: BrowserTab) -> (Text, Text) {
+pub const damage_warning = "Some saved results couldn't be read."
+
+// Each numbered batch's line, the count of stars and rosettes, and whether there's a warning.
+pub data Menu { batches: List<Text>, tally: Text, warns: Bool }
+
+// Opens the menu, reads it and closes it.
+pub fn read_menu(tab: BrowserTab) -> Menu {
   tab.click("Menu")
-  shown = (choices(tab)[0], tab.texts(css(".rosette-tally li")).join(", "))
+  menu = Menu {
+    batches: choices(tab),
+    tally: tab.texts(css(".tally, .rosette-tally li")).join(", "),
+    warns: tab.has_text(css("dialog"), damage_warning),
+  }
+
   tab.click("Close")
-  shown
+  menu
+}
+
+// `batches` has the lines that the menu begins with.
+pub fn expect_menu(tab: BrowserTab, tally: Str, batches: [Text] = [], warns: Bool = false) {
+  menu = read_menu(tab)
+  expect menu.batches[..batches.size] == batches
+  expect menu.tally == tally and menu.warns == warns
 }
 
 pub fn till(tab: BrowserTab) -> List<Text> { tab.texts(css(".till .takings div")) }

@@ -1,7 +1,8 @@
 // The rosettes that serving and leaving record, and how the menu shows them.
 import test_tabs { css, wait }
 import ./playing {
-  choices, choose, cook, first_master, first_recipe, flip, open_shop, rosette_marks, standing, tops,
+  choices, choose, cook, expect_menu, first_master, first_recipe, flip, open_shop, read_menu,
+  rosette_marks, tops,
 }
 
 with test_tabs
@@ -12,15 +13,15 @@ test "leaving wins bronze with the words that still show, and a worse game doesn
   flip(tab, 3, 5)
   expect tops(tab) == "MARTOB"
   choose(tab, "Batch 2")
-  kept = (Text("GLAZED ★ ★ ★ Best $5.25 Bronze"), Text("0 gold, 0 silver, 1 bronze"))
-  expect standing(tab) == kept
+  expect_menu(tab, "3 of 54 stars, 0 gold, 0 silver, 1 bronze", ["GLAZED ★ ★ ★ Best $5.25 Bronze"])
+  kept = read_menu(tab)
   tab.reload()
-  expect standing(tab) == kept
+  expect read_menu(tab) == kept
   choose(tab, "Batch 1")
   cook(tab, first_recipe)
   tab.click("Serve")
   tab.click("Close")
-  expect standing(tab) == kept
+  expect read_menu(tab) == kept
 }
 
 test "one game's stars and another's takings don't make a rosette" {
@@ -30,23 +31,23 @@ test "one game's stars and another's takings don't make a rosette" {
   cook(tab, [(1, 6), (2, 3), (5, 5), (1, 6)])
   tab.click("Serve")
   tab.click("Try again")
-  expect standing(tab) == ("GLAZED ★ ★ ☆ Best $6.35", "0 gold, 0 silver, 0 bronze")
+  expect_menu(tab, "2 of 54 stars, 0 gold, 0 silver, 0 bronze", ["GLAZED ★ ★ ☆ Best $6.35"])
   cook(tab, first_recipe)
   tab.click("Serve")
   tab.click("Close")
-  expect standing(tab) == ("GLAZED ★ ★ ★ Best $6.35", "0 gold, 0 silver, 0 bronze")
+  expect_menu(tab, "3 of 54 stars, 0 gold, 0 silver, 0 bronze", ["GLAZED ★ ★ ★ Best $6.35"])
 }
 
 test "a result from before there were rosettes has none, until a game wins its own" {
   tab = open_shop(records: `{"bests":[[{"numbered":1},{"stars":3,"cents":990}]]}`)
   wait(2s)
-  expect standing(tab) == ("GLAZED ★ ★ ★ Best $9.90", "0 gold, 0 silver, 0 bronze")
+  expect_menu(tab, "3 of 54 stars, 0 gold, 0 silver, 0 bronze", ["GLAZED ★ ★ ★ Best $9.90"])
   cook(tab, first_recipe)
   tab.click("Start over")
-  expect standing(tab) == ("GLAZED ★ ★ ★ Best $9.90", "0 gold, 0 silver, 0 bronze")
+  expect_menu(tab, "3 of 54 stars, 0 gold, 0 silver, 0 bronze", ["GLAZED ★ ★ ★ Best $9.90"])
   cook(tab, first_recipe + [(3, 5)])
   tab.click("Start over")
-  expect standing(tab) == ("GLAZED ★ ★ ★ Best $9.90 Bronze", "0 gold, 0 silver, 1 bronze")
+  expect_menu(tab, "3 of 54 stars, 0 gold, 0 silver, 1 bronze", ["GLAZED ★ ★ ★ Best $9.90 Bronze"])
 }
 
 test "a game wins the same whether it's served or left, even before the master is found" {
@@ -62,7 +63,7 @@ test "a game wins the same whether it's served or left, even before the master i
   }
 
   tab.reload()
-  expect standing(tab) == ("GLAZED ★ ★ ★ Best $10.00 Gold", "1 gold, 0 silver, 0 bronze")
+  expect_menu(tab, "3 of 54 stars, 1 gold, 0 silver, 0 bronze", ["GLAZED ★ ★ ★ Best $10.00 Gold"])
 }
 
 test "a better rosette that this tab hasn't heard of isn't lowered" {
@@ -71,7 +72,7 @@ test "a better rosette that this tab hasn't heard of isn't lowered" {
   theirs = `{"bests":[[{"numbered":1},{"stars":3,"cents":800,"rosette":"silver"}]]}`
   tab.store(:local, "records", theirs, is_heard: false)
   tab.click("Start over")
-  expect standing(tab) == ("GLAZED ★ ★ ★ Best $8.00 Silver", "0 gold, 1 silver, 0 bronze")
+  expect_menu(tab, "3 of 54 stars, 0 gold, 1 silver, 0 bronze", ["GLAZED ★ ★ ★ Best $8.00 Silver"])
 }
 
 test "the menu names each rosette, to a screen reader too, and counts only the numbered batches" {
@@ -84,7 +85,7 @@ test "the menu names each rosette, to a screen reader too, and counts only the n
   ]
 
   tab = open_shop(records: "\{\"bests\":[{bests.join(",")}]}")
-  expect standing(tab).1 == "1 gold, 2 silver, 1 bronze"
+  expect read_menu(tab).tally == "12 of 54 stars, 1 gold, 2 silver, 1 bronze"
   tab.click("Menu")
   expect choices(tab)[1] == "SUGARY ★ ★ ★ Best $7.00 Silver"
   expect tab.texts(css(".specials .choice"))[0] == "Today's special ★ ★ ★ Best $9.99 Gold"

@@ -4,7 +4,8 @@ import test_tabs { BrowserTab, css, wait }
 import ./master { Master }
 import ./menu { Pick }
 import ./playing {
-  award, choose, cook, first_master, flip, goals, open_shop, standing, status, till, tops,
+  award, choose, cook, expect_menu, first_master, flip, goals, open_shop, read_menu, status, till,
+  tops,
 }
 
 with test_tabs
@@ -12,7 +13,6 @@ with test_tabs
 const agree = "Watch, and give up gold"
 const decline = "Keep trying"
 const given_up = "Gold was given up to watch the master."
-const no_rosettes = "0 gold, 0 silver, 0 bronze"
 
 fn is_asking(tab: BrowserTab) -> Bool { tab.count(css("dialog.confirm")) == 1 }
 
@@ -63,7 +63,7 @@ test "agreeing shows the recipe, records the player's game, and keeps it open" {
   flip(tab, 1, 4)
   tab.click("Watch the master")
   tab.click(decline)
-  expect standing(tab).0 == "GLAZED ☆ ☆ ☆ Batch 1"
+  expect read_menu(tab).batches[0] == "GLAZED ☆ ☆ ☆ Batch 1"
   tab.click("Watch the master")
   tab.click(agree)
   for i, (first, last) in first_master {
@@ -77,7 +77,7 @@ test "agreeing shows the recipe, records the player's game, and keeps it open" {
   tab.click("Return to my batch")
   expect tops(tab) == "GLAZED" and tab.is_visible("1 flip, of 10 at most")
   expect till(tab).last() == "Total 0¢"
-  expect standing(tab) == ("GLAZED ★ ☆ ☆ Best $2.15", no_rosettes)
+  expect_menu(tab, "1 of 54 stars, 0 gold, 0 silver, 0 bronze", ["GLAZED ★ ☆ ☆ Best $2.15"])
 }
 
 test "that batch then wins silver at most, after Undo, a reload and Start over too" {
@@ -91,7 +91,7 @@ test "that batch then wins silver at most, after Undo, a reload and Start over t
   expect has_given_up(tab)
   cook(tab, first_master)
   expect serve(tab) == ["Silver rosette", given_up]
-  expect standing(tab) == ("GLAZED ★ ★ ★ Best $10.00 Silver", "0 gold, 1 silver, 0 bronze")
+  expect_menu(tab, "3 of 54 stars, 0 gold, 1 silver, 0 bronze", ["GLAZED ★ ★ ★ Best $10.00 Silver"])
 
   // Gold's takings haven't won gold, so it asks again.
   watch_and_return(tab)
@@ -112,7 +112,7 @@ test "it asks nothing once this game has won gold, or a recorded one has" {
   flip(tab, 3, 6)
   tab.click("Watch the master")
   expect is_watching(tab) and not has_given_up(tab)
-  expect standing(tab) == ("GLAZED ★ ★ ★ Best $10.00 Gold", "1 gold, 0 silver, 0 bronze")
+  expect_menu(tab, "3 of 54 stars, 1 gold, 0 silver, 0 bronze", ["GLAZED ★ ★ ★ Best $10.00 Gold"])
   tab.click("Return to my batch")
   expect serve(tab) == ["Gold rosette"]
   tab.click("Start over")
@@ -158,7 +158,7 @@ test "and in one that never heard of it" {
   cook(tab, flips_of(pick))
   tab.store(:local, "records", "\{\"given_up\":[{json.encode(pick)}]}", is_heard: false)
   expect serve(tab) == ["Silver rosette", given_up]
-  expect standing(tab).1.starts_with("0 gold")
+  expect read_menu(tab).tally.contains(", 0 gold,")
 }
 
 test "a gold that another tab has won is never given up" {
