@@ -1,13 +1,11 @@
 // The words that were added after batches had been dealt, and games and results had been saved.
-import test_tabs { BrowserTab, css }
+import test_tabs { css }
 import ./playing {
   award, choose, cook, expect_menu, first_master, flip, goals, open_shop, read_menu, rosette_marks,
-  status, till, tops,
+  status, till, tops, word_tags,
 }
 
 with test_tabs
-
-fn tags(tab: BrowserTab) -> List<Text> { tab.texts(css(".tag:not(.all)")) }
 
 test "Words lists them, within reach and below" {
   tab = open_shop()
@@ -26,7 +24,7 @@ test "one that still shows counts as sold when the game is served or left" {
   tab = open_shop()
   cook(tab, first_master[..3])
   flip(tab, 3, 6)
-  expect tags(tab)[0] == "GLOBES 60¢"
+  expect word_tags(tab)[0] == "GLOBES 60¢"
   if each(false, true) {
     tab.click("Serve")
     tab.click("Next batch")
@@ -41,23 +39,23 @@ test "one sells once, until Undo takes the sale back" {
   tab = open_shop(pick: `{"numbered":3}`)
   flip(tab, 4, 5)
   flip(tab, 1, 4)
-  expect tops(tab) == "TTTADS" and tags(tab) == ["TAD 10¢", "ADS 10¢"]
+  expect tops(tab) == "TTTADS" and word_tags(tab) == ["TAD 10¢", "ADS 10¢"]
   tab.click("Sell ADS")
   flip(tab, 1, 1)
-  expect tops(tab) == "NTTADS" and tags(tab) == ["Sell TAD 10¢"]
+  expect tops(tab) == "NTTADS" and word_tags(tab) == ["Sell TAD 10¢"]
   for _ in 0..2 { tab.click("Undo") }
   flip(tab, 1, 4)
-  expect tags(tab) == ["TAD 10¢", "ADS 10¢"]
+  expect word_tags(tab) == ["TAD 10¢", "ADS 10¢"]
 }
 
 test "ALMOST has a tag, and SOT still hasn't" {
   tab = open_shop(pick: `{"numbered":14}`)
   for (first, last) in [(1, 2), (3, 6), (1, 3), (1, 4), (4, 5)] { flip(tab, first, last) }
-  expect tags(tab) == ["ALMOST 55¢", "MOST 25¢"]
+  expect word_tags(tab) == ["ALMOST 55¢", "MOST 25¢"]
   choose(tab, "Batch 1")
   flip(tab, 3, 6)
   flip(tab, 4, 5)
-  expect tops(tab) == "BSOTEL" and tags(tab) == []
+  expect tops(tab) == "BSOTEL" and word_tags(tab) == []
 }
 
 // The version before these words saved this, after four flips with all sold after each.
@@ -69,7 +67,7 @@ const old_session = `{"pick":{"numbered":1},"steps":[{"flip":{"first":0,"last":3
 
 test "a game that was saved before them doesn't gain a sale" {
   tab = open_shop(session: old_session)
-  expect till(tab).last() == "Total $4.40" and tags(tab) == ["Sell GLOBES 60¢"]
+  expect till(tab).last() == "Total $4.40" and word_tags(tab) == ["Sell GLOBES 60¢"]
 }
 
 test "a gold that was won before them is kept, and the master is still free to watch" {
@@ -100,7 +98,7 @@ test "a gold that was won before them is kept, and the master is still free to w
 test "the master's recipe takes just gold's takings, once an opening word is sold" {
   set_time_limit(120s)
   tab = open_shop(pick: `{"daily":"2029-12-05"}`)
-  expect tags(tab) == ["Sell ABS 10¢"] and tab.is_disabled("Start over")
+  expect word_tags(tab) == ["Sell ABS 10¢"] and tab.is_disabled("Start over")
   tab.click("Sell ABS")
   cook(tab, [(1, 5), (2, 4), (2, 2), (5, 6), (3, 4), (1, 2), (3, 4), (3, 3), (4, 6)])
   tab.click("Serve")

@@ -1,5 +1,5 @@
 import test_tabs { css, open_blank_tab, open_tab }
-import ./playing { choices, cook_first_batch, flip, open_shop, tops }
+import ./playing { chef_flips, choices, cook_first_batch, flip, open_shop, tops }
 
 with test_tabs
 
@@ -82,7 +82,7 @@ test "the last batch leads on to a surprise" {
   tab = open_tab("/")
   tab.click("Menu")
   tab.click("Batch 18")
-  for run in Pick.numbered(18).batch().recipe[..5] { flip(tab, run.first + 1, run.last + 1) }
+  for (first, last) in chef_flips(:numbered(18))[..5] { flip(tab, first, last) }
   tab.click("Serve")
   tab.click("Next batch")
   expect tab.is_visible("Surprise batch")
@@ -90,7 +90,7 @@ test "the last batch leads on to a surprise" {
 
 test "a surprise can't be come back to, so it sets no record" {
   tab = open_shop(pick: `{"surprise":8}`, has_sound: true)
-  for run in Pick.surprise(8).batch().recipe[..3] { flip(tab, run.first + 1, run.last + 1) }
+  for (first, last) in chef_flips(:surprise(8))[..3] { flip(tab, first, last) }
   tab.click("Serve")
   expect tab.is_visible("Next batch") and tab.stored(:local, "records") is none
 }

@@ -3,12 +3,12 @@ import ./playing { choose, flip, gauges, goals, open_shop, status, till, tops }
 
 with test_tabs
 
-fn tags(tab: BrowserTab) -> List<Text> { tab.texts(css(".tag")) }
+fn sell_buttons(tab: BrowserTab) -> List<Text> { tab.texts(css(".tag")) }
 
 test "a new batch has its orders up and nothing in the till" {
   tab = open_tab("/")
   expect tab.texts(css(".ticket")) == ["Featured +$1.00 GLAZED", "Side +25¢ LAMB"]
-  expect tags(tab) == [] and till(tab) == ["Tips for even frying 0¢", "Total 0¢"]
+  expect sell_buttons(tab) == [] and till(tab) == ["Tips for even frying 0¢", "Total 0¢"]
   expect goals(tab)
     == ["☆ Sell GLAZED", "☆ Sell the side orders (0/1)", "☆ Fry every face golden (0/12)"]
 }
@@ -17,26 +17,26 @@ test "each word that shows can be sold once, at the price on its tag" {
   tab = open_tab("/")
   flip(tab, 1, 4)
   wait(1s)
-  expect tags(tab) == ["Sell all $2.15", "GLAZED $1.50", "GLAZE 35¢", "LAZE 20¢", "ZED 10¢"]
+  expect sell_buttons(tab) == ["Sell all $2.15", "GLAZED $1.50", "GLAZE 35¢", "LAZE 20¢", "ZED 10¢"]
   expect tab.texts(css(".bracket text")) == ["GLAZED · $1.50"]
   expect tab.texts(css(".ticket.ready strong")) == ["GLAZED"]
   tab.click("Sell LAZE")
   tab.click("Sell GLAZED")
-  expect tags(tab) == ["Sell all 45¢", "GLAZE 35¢", "ZED 10¢"] and tops(tab) == "GLAZED"
+  expect sell_buttons(tab) == ["Sell all 45¢", "GLAZE 35¢", "ZED 10¢"] and tops(tab) == "GLAZED"
   expect till(tab) == ["LAZE 20¢", "GLAZED $1.50", "Tips for even frying 0¢", "Total $1.70"]
   expect tab.texts(css(".ticket.sold strong")) == ["GLAZED"] and goals(tab)[0] == "★ Sell GLAZED"
 
   flip(tab, 4, 5)
-  expect tags(tab) == ["Sell all 75¢", "GLAM 20¢", "LAMB 45¢", "LAM 10¢"]
+  expect sell_buttons(tab) == ["Sell all 75¢", "GLAM 20¢", "LAMB 45¢", "LAM 10¢"]
 
   // The bracket spans LAMB, on doughnuts 2 to 5, which go from 144 to 720.
   wait(1s)
   expect tab.attribute(css(".bracket path"), "d") == "M160 78q0-14 14-14H690q14 0 14 14"
   expect tab.texts(css(".ticket.ready strong")) == ["LAMB"]
   tab.click("Sell all")
-  expect tags(tab) == [] and goals(tab)[1] == "★ Sell the side orders (1/1)"
+  expect sell_buttons(tab) == [] and goals(tab)[1] == "★ Sell the side orders (1/1)"
   flip(tab, 4, 5)
-  expect tags(tab) == ["Sell all 45¢", "GLAZE 35¢", "ZED 10¢"]
+  expect sell_buttons(tab) == ["Sell all 45¢", "GLAZE 35¢", "ZED 10¢"]
 }
 
 test "golden letters raise a word's price, and even frying earns tips" {
@@ -44,7 +44,7 @@ test "golden letters raise a word's price, and even frying earns tips" {
   flip(tab, 1, 4)
   for _ in 0..4 { flip(tab, 1, 6) }
   expect goals(tab)[2] == "☆ Fry every face golden (6/12)"
-  expect tags(tab)[1] == "GLAZED $1.50"
+  expect sell_buttons(tab)[1] == "GLAZED $1.50"
   for _ in 0..2 { flip(tab, 1, 6) }
   expect goals(tab)[2] == "★ Fry every face golden (12/12)"
   tab.click("Sell GLAZED")
@@ -54,20 +54,21 @@ test "golden letters raise a word's price, and even frying earns tips" {
 test "a word that shows twice has one tag, at the run that pays more" {
   tab = open_shop(pick: `{"daily":"2027-01-20"}`)
   for (first, last) in [(3, 5), (4, 6), (5, 5), (3, 6)] { flip(tab, first, last) }
-  expect tops(tab) == "YETYET" and tags(tab) == ["Sell YET 15¢"]
+  expect tops(tab) == "YETYET" and sell_buttons(tab) == ["Sell YET 15¢"]
 
   // The bracket spans doughnuts 4 to 6, which go from 432 to 864.
   wait(1s)
   expect tab.attribute(css(".bracket path"), "d") == "M448 78q0-14 14-14H834q14 0 14 14"
   tab.click("Sell YET")
-  expect tags(tab) == [] and till(tab) == ["YET 15¢", "Tips for even frying 0¢", "Total 15¢"]
+  expect sell_buttons(tab) == []
+    and till(tab) == ["YET 15¢", "Tips for even frying 0¢", "Total 15¢"]
 }
 
 test "its better run leaves the other words' tags, and their order, alone" {
   tab = open_shop(pick: `{"daily":"2027-02-07"}`)
   for (first, last) in [(5, 5), (3, 6), (2, 4), (1, 5)] { flip(tab, first, last) }
   expect tops(tab) == "TARTAR"
-  expect tags(tab) == ["Sell all 45¢", "TART 20¢", "TAR 15¢", "ART 10¢"]
+  expect sell_buttons(tab) == ["Sell all 45¢", "TART 20¢", "TAR 15¢", "ART 10¢"]
 }
 
 test "Undo takes back the last flip, its browning, and what was sold after it" {

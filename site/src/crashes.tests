@@ -1,6 +1,6 @@
 // A crash puts the browser's local storage back as it was at some earlier time.
 import test_tabs { BrowserTab, css, wait }
-import ./playing { choose, cook, first_master, open_shop, read_menu }
+import ./playing { choose, cook, first_master, open_shop, read_menu, watch_master }
 
 with test_tabs
 
@@ -18,13 +18,6 @@ fn play(tab: BrowserTab, outcome: Outcome) {
   }
 
   tab.click("Start over")
-}
-
-fn watch_master(tab: BrowserTab, batch: Opened) {
-  choose(tab, "Batch {batch}")
-  tab.click("Watch the master")
-  if tab.count(css("dialog")) > 0 { tab.click("Watch, and give up gold") }
-  tab.click("Return to my batch")
 }
 
 // Whether the gold has been given up, on batch 1 and on batch 2.
@@ -61,7 +54,11 @@ test "however far back a crash goes, every result and given-up gold is as it was
     earlier.push(local_storage(tab))
     match events[each(0..events.size)] {
       :play(outcome) => play(tab, outcome)
-      :give_up_gold(batch) => watch_master(tab, batch)
+      :give_up_gold(batch) => {
+        choose(tab, "Batch {batch}")
+        watch_master(tab, has_gold: read_menu(tab).batches[batch - 1].ends_with("Gold"))
+        tab.click("Return to my batch")
+      }
     }
 
     before = (read_menu(tab), golds_given_up(tab))

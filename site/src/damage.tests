@@ -2,7 +2,7 @@
 import json
 import test_tabs { BrowserTab, css }
 import ./playing {
-  Menu, choose, cook, damage_warning, expect_menu, first_master, open_shop, read_menu,
+  Menu, choose, cook, damage_warning, expect_menu, first_master, open_shop, read_menu, watch_master,
 }
 import ./records { Best, Records }
 import ./rosettes { Rosette }
@@ -56,8 +56,7 @@ test "if nothing can be read, the page warns, starts afresh and keeps the old te
 test "the warning outlasts a reload, and giving up a gold, which isn't a result" {
   tab = open_shop(records: each(one_damaged, `{"bes`))
   choose(tab, "Batch 3")
-  tab.click("Watch the master")
-  tab.click("Watch, and give up gold")
+  watch_master(tab)
   expect read_menu(tab).warns
   tab.reload()
   expect read_menu(tab).warns and tab.count(css(".till .given-up")) == 1

@@ -7,6 +7,7 @@ import ./game { chef_takings }
 import ./menu { Pick, batch_count }
 import ./playing { open_shop, tops, undersides }
 import ./prices { money }
+import ./samples { ends }
 
 // Each line is a pick as it's saved, and then its batch as `describe` writes it. There's every
 // numbered batch, a special and a surprise for every featured word, and some far dates and seeds.
@@ -26,7 +27,7 @@ fn recorded() -> List<(Pick, Text)> {
 fn describe(pick: Pick) -> Text {
   batch = pick.batch()
   hidden = batch.start.doughnuts.map(it => "{Char(it.under.letter)}").join("")
-  recipe = batch.recipe.map(run => "{run.first + 1}{run.last + 1}").join(" ")
+  recipe = batch.recipe.map(ends).map(((first, last)) => "{first}{last}").join(" ")
   "{batch.start.tops()}/{hidden} {batch.orders().join(",")} {recipe} {chef_takings(batch)}"
 }
 

@@ -2,17 +2,7 @@ import sim
 import ./game { cooked_by_chef }
 import ./menu { Pick, batch_count }
 import ./row { all_runs }
-import ./samples { glazed, recipe, run }
-
-fn selling_all(runs: [Run]) -> Game {
-  var game = Game(glazed())
-  for each_run in runs {
-    game.flip(each_run)
-    game.sell_all()
-  }
-
-  game
-}
+import ./samples { recipe, run, selling_all }
 
 test "the hints go from the featured word to the sides, and then to the browning" {
   expect hint_for(selling_all([]))

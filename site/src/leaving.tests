@@ -4,7 +4,8 @@ import test_tabs { BrowserTab, css, wait }
 import time
 import ./menu { Pick }
 import ./playing {
-  choose, cook_first_batch, expect_menu, first_recipe, flip, open_shop, read_menu, till, tops,
+  chef_flips, choose, cook_first_batch, expect_menu, first_recipe, flip, open_shop, read_menu, till,
+  tops,
 }
 
 with test_tabs
@@ -70,9 +71,9 @@ test "a reload and choosing the batch that's already open record nothing" {
 // Follows the chef's recipe to three stars, and leaves for batch 1 without serving.
 fn win_and_leave(pick: Pick) -> BrowserTab {
   tab = open_shop(pick: json.encode(pick))
-  for run in pick.batch().recipe {
+  for (first, last) in chef_flips(pick) {
     tab.press("s")
-    flip(tab, run.first + 1, run.last + 1)
+    flip(tab, first, last)
   }
 
   expect tab.count(css(".goals .met")) == 3

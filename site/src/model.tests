@@ -2,7 +2,8 @@
 // list and the way to write money with the game.
 import test_tabs { BrowserTab, css }
 import ./playing {
-  choose, first_master, first_recipe, flip, gauges, open_shop, till, tops, undersides,
+  choose, first_master, first_recipe, flip, gauges, open_shop, till, tops, undersides, watch_master,
+  word_tags,
 }
 import ./prices { money }
 import ./row { Run }
@@ -119,7 +120,7 @@ fn expect_same(tab: BrowserTab, model: Model, best: Score) {
 
   tags = model.tags()
   verb = if tags.size == 1 { "Sell " } else { "" }
-  expect tab.texts(css(".tag:not(.all)")) == tags.map(it => "{verb}{it.0} {money(it.1)}")
+  expect word_tags(tab) == tags.map(it => "{verb}{it.0} {money(it.1)}")
 
   expect till(tab)
     == model.sold.map(it => "{it.0} {money(it.1)}")
@@ -163,7 +164,7 @@ fn play_both(actions: [Action], deal: Deal = :glazed) {
       :flip(_) | :recipe => {
         if model.has_burnt() { continue }
         (first, last) = match action {
-          :flip(run) => (run.first + 1, run.last + 1)
+          :flip(run) => samples.ends(run)
           else => first_recipe[earlier.size % first_recipe.size]
         }
 

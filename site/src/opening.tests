@@ -1,6 +1,6 @@
 // Batches that open with a word showing.
-import test_tabs { BrowserTab, css, wait }
-import ./playing { award, cook, goals, open_shop, rosette_marks, status, till, tops }
+import test_tabs { css, wait }
+import ./playing { award, cook, goals, open_shop, rosette_marks, status, till, tops, watch_master }
 
 with test_tabs
 
@@ -10,11 +10,6 @@ const simstr = `{"surprise":100046022}`
 const simstr_master: List<(Int, Int)> = [
   (3, 6), (3, 5), (1, 1), (6, 6), (1, 5), (2, 2), (2, 3), (1, 5), (2, 6), (3, 4),
 ]
-
-fn watch_master(tab: BrowserTab) {
-  tab.click("Watch the master")
-  tab.click("Watch, and give up gold")
-}
 
 test "an opening word doesn't hold the master back" {
   (pick, marks) = each(

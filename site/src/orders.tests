@@ -1,6 +1,6 @@
 import test_tabs { BrowserTab, css, wait }
 import ./menu { Pick }
-import ./playing { cook, open_shop }
+import ./playing { chef_flips, cook, open_shop }
 
 with test_tabs
 
@@ -15,12 +15,11 @@ fn expect_on_screen(tab: BrowserTab, width: F64) {
 test "four tickets fit a phone that's 320 pixels wide, before and after they're sold" {
   set_time_limit(120s)
   number = each(16, 17, 18)
-  batch = Pick.numbered(number).batch()
   tab = open_shop(pick: "\{\"numbered\":{number}}")
   tab.resize(320, 640)
-  expect tab.texts(css(".ticket strong")) == batch.orders()
+  expect tab.texts(css(".ticket strong")) == Pick.numbered(number).batch().orders()
   expect_on_screen(tab, 320.0)
-  cook(tab, batch.recipe.map(run => (run.first + 1, run.last + 1)))
+  cook(tab, chef_flips(:numbered(number)))
   wait(1s)
   expect tab.count(css(".stamp")) == 4
   expect_on_screen(tab, 320.0)

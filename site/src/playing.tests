@@ -1,5 +1,8 @@
 // Steps and readings that the page tests share.
 import test_tabs { BrowserTab, css, open_blank_tab }
+import ./master { Master }
+import ./menu { Pick }
+import ./samples { ends }
 
 // Opens the page with these saved, each as the page would write it. A `pick` is short for a session
 // with no steps. With the sound off, a test doesn't need Chromium, and is much quicker.
@@ -49,12 +52,27 @@ pub const first_master: List<(Int, Int)> = [
   (1, 4), (4, 5), (5, 5), (3, 6), (1, 5), (4, 4), (1, 4), (6, 6), (5, 6), (3, 6),
 ]
 
+pub fn chef_flips(pick: Pick) -> List<(Int, Int)> { pick.batch().recipe.map(ends) }
+
+pub fn master_flips(pick: Pick) -> List<(Int, Int)> { Master(pick.batch()).recipe.map(ends) }
+
 // Makes these flips, and sells all after each.
 pub fn cook(tab: BrowserTab, flips: [(Int, Int)]) {
   for (first, last) in flips {
     flip(tab, first, last)
     tab.press("s")
   }
+}
+
+pub fn is_watching_master(tab: BrowserTab) -> Bool {
+  tab.texts(css(".till h2")) == ["The master's recipe"]
+}
+
+// Starts the master's recipe, and agrees to give up gold. Once gold is won, there's no question.
+pub fn watch_master(tab: BrowserTab, has_gold: Bool = false) {
+  tab.click("Watch the master")
+  if not has_gold { tab.click("Watch, and give up gold") }
+  expect is_watching_master(tab)
 }
 
 pub const damage_warning = "Some saved results couldn't be read."
@@ -81,6 +99,9 @@ pub fn expect_menu(tab: BrowserTab, tally: Str, batches: [Text] = [], warns: Boo
   expect menu.batches[..batches.size] == batches
   expect menu.tally == tally and menu.warns == warns
 }
+
+// Each word's tag, without Sell all.
+pub fn word_tags(tab: BrowserTab) -> List<Text> { tab.texts(css(".tag:not(.all)")) }
 
 pub fn till(tab: BrowserTab) -> List<Text> { tab.texts(css(".till .takings div")) }
 

@@ -1,9 +1,9 @@
 import json
 import test_tabs { BrowserTab, css, open_tab }
-import ./master { Master }
 import ./menu { Pick }
 import ./playing {
-  award, cook, cook_first_batch, first_master, first_recipe, flip, open_shop, tops,
+  award, chef_flips, cook, cook_first_batch, first_master, first_recipe, flip, master_flips,
+  open_shop, tops,
 }
 
 with test_tabs
@@ -34,7 +34,7 @@ test "Next batch leads from batch 17 to batch 18, and from a special to a surpri
     each((`{"numbered":17}`, "Batch 18"), (`{"daily":"2027-03-01"}`, "Surprise batch"))
   pick = json.try_decode<Pick>(saved) else panic("that's a pick")
   tab = open_shop(pick: saved)
-  cook(tab, pick.batch().recipe.map(run => (run.first + 1, run.last + 1)))
+  cook(tab, chef_flips(pick))
   tab.click("Serve")
   tab.click("Next batch")
   expect tab.texts(css(".till h2")) == [next]
@@ -132,7 +132,7 @@ test "two stars win no rosette, however much they take" {
 test "a surprise shows its rosette, and records nothing" {
   pick = Pick.surprise(8)
   tab = open_shop(pick: json.encode(pick))
-  cook(tab, Master(pick.batch()).recipe.map(run => (run.first + 1, run.last + 1)))
+  cook(tab, master_flips(pick))
   tab.click("Serve")
   expect award(tab) == ["Gold rosette"] and tab.stored(:local, "records") is none
 }

@@ -1,6 +1,6 @@
 // What the till keeps in sight as the sales pile up.
 import test_tabs { BoundingBox, BrowserTab, css, wait }
-import ./playing { cook, first_master, goals, open_shop, rosette_marks, till }
+import ./playing { cook, first_master, goals, open_shop, rosette_marks, till, watch_master }
 
 with test_tabs
 
@@ -75,8 +75,7 @@ test "the fullest till keeps them in sight too, and so does the master's recipe"
   best = "[{special},\{\"stars\":1,\"cents\":150}]"
   tab = open_shop(pick: special, records: "\{\"bests\":[{best}],\"given_up\":[{special}]}")
   tab.resize(1280, 800)
-  tab.click("Watch the master")
-  tab.click("Watch, and give up gold")
+  watch_master(tab)
   for _ in 0..10 { tab.click("Next flip") }
   wait(1s)
   expect tab.count(css(".sales div")) == 27 and tab.count(css(".marks div, .given-up")) == 3

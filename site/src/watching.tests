@@ -1,11 +1,10 @@
 // Watch the master, and the gold that it costs.
 import json
 import test_tabs { BrowserTab, css, wait }
-import ./master { Master }
 import ./menu { Pick }
 import ./playing {
-  award, choose, cook, expect_menu, first_master, flip, goals, open_shop, read_menu, status, till,
-  tops,
+  award, choose, cook, expect_menu, first_master, flip, goals, is_watching_master, master_flips,
+  open_shop, read_menu, status, till, tops, watch_master,
 }
 
 with test_tabs
@@ -16,16 +15,7 @@ const given_up = "Gold was given up to watch the master."
 
 fn is_asking(tab: BrowserTab) -> Bool { tab.count(css("dialog.confirm")) == 1 }
 
-fn is_watching(tab: BrowserTab) -> Bool { tab.texts(css(".till h2")) == ["The master's recipe"] }
-
 fn has_given_up(tab: BrowserTab) -> Bool { tab.texts(css(".till .given-up")) == [given_up] }
-
-fn watch_and_return(tab: BrowserTab) {
-  tab.click("Watch the master")
-  tab.click(agree)
-  expect is_watching(tab)
-  tab.click("Return to my batch")
-}
 
 fn serve(tab: BrowserTab) -> List<Text> {
   tab.click("Serve")
@@ -42,7 +32,7 @@ test "declining changes nothing, and keys don't reach the batch from the questio
   for key in ["s", "u", "1", "1"] { tab.press(key) }
   expect is_asking(tab)
   if each(true, false) { tab.click(decline) } else { tab.press("escape") }
-  expect not is_asking(tab) and not is_watching(tab) and not has_given_up(tab)
+  expect not is_asking(tab) and not is_watching_master(tab) and not has_given_up(tab)
   expect tab.stored(:local, "session") == session and tab.stored(:local, "records") is none
 }
 
@@ -64,8 +54,7 @@ test "agreeing shows the recipe, records the player's game, and keeps it open" {
   tab.click("Watch the master")
   tab.click(decline)
   expect read_menu(tab).batches[0] == "GLAZED ☆ ☆ ☆ Batch 1"
-  tab.click("Watch the master")
-  tab.click(agree)
+  watch_master(tab)
   for i, (first, last) in first_master {
     named = if first == last { "{first}" } else { "{first} to {last}" }
     expect status(tab) == "Move {i + 1} of 10: the master flips {named}."
@@ -84,7 +73,8 @@ test "that batch then wins silver at most, after Undo, a reload and Start over t
   set_time_limit(120s)
   tab = open_shop()
   cook(tab, [(1, 4), (4, 5)])
-  watch_and_return(tab)
+  watch_master(tab)
+  tab.click("Return to my batch")
   tab.click("Undo")
   tab.reload()
   tab.click("Start over")
@@ -94,15 +84,12 @@ test "that batch then wins silver at most, after Undo, a reload and Start over t
   expect_menu(tab, "3 of 54 stars, 0 gold, 1 silver, 0 bronze", ["GLAZED ★ ★ ★ Best $10.00 Silver"])
 
   // Gold's takings haven't won gold, so it asks again.
-  watch_and_return(tab)
+  watch_master(tab)
+  tab.click("Return to my batch")
   choose(tab, "Batch 2")
   expect not has_given_up(tab)
-  cook(tab, flips_of(:numbered(2)))
+  cook(tab, master_flips(:numbered(2)))
   expect serve(tab) == ["Gold rosette"]
-}
-
-fn flips_of(pick: Pick) -> List<(Int, Int)> {
-  Master(pick.batch()).recipe.map(run => (run.first + 1, run.last + 1))
 }
 
 test "it asks nothing once this game has won gold, or a recorded one has" {
@@ -111,21 +98,22 @@ test "it asks nothing once this game has won gold, or a recorded one has" {
   cook(tab, first_master[..9])
   flip(tab, 3, 6)
   tab.click("Watch the master")
-  expect is_watching(tab) and not has_given_up(tab)
+  expect is_watching_master(tab) and not has_given_up(tab)
   expect_menu(tab, "3 of 54 stars, 1 gold, 0 silver, 0 bronze", ["GLAZED ★ ★ ★ Best $10.00 Gold"])
   tab.click("Return to my batch")
   expect serve(tab) == ["Gold rosette"]
   tab.click("Start over")
   tab.click("Watch the master")
-  expect is_watching(tab) and not has_given_up(tab)
+  expect is_watching_master(tab) and not has_given_up(tab)
 }
 
 test "a surprise's gold is given up too, and still no result is recorded" {
   set_time_limit(120s)
   tab = open_shop(pick: json.encode(Pick.surprise(8)))
-  watch_and_return(tab)
+  watch_master(tab)
+  tab.click("Return to my batch")
   tab.reload()
-  cook(tab, flips_of(:surprise(8)))
+  cook(tab, master_flips(:surprise(8)))
   expect has_given_up(tab) and serve(tab) == ["Silver rosette", given_up]
   expect tab.stored(:local, "records") == `{"bests":[],"given_up":[{"surprise":8}]}`
   choose(tab, "Surprise me")
@@ -144,9 +132,10 @@ test "the chef and the hints cost nothing" {
 test "it holds in another tab" {
   set_time_limit(120s)
   (first, second) = (open_shop(), open_shop())
-  watch_and_return(first)
+  watch_master(first)
+  first.click("Return to my batch")
   wait(1s)
-  expect has_given_up(second) and not is_watching(second)
+  expect has_given_up(second) and not is_watching_master(second)
   cook(second, first_master)
   expect serve(second) == ["Silver rosette", given_up]
 }
@@ -155,7 +144,7 @@ test "and in one that never heard of it" {
   set_time_limit(120s)
   pick = each(Pick.numbered(1), Pick.surprise(8))
   tab = open_shop(pick: json.encode(pick))
-  cook(tab, flips_of(pick))
+  cook(tab, master_flips(pick))
   tab.store(:local, "records", "\{\"given_up\":[{json.encode(pick)}]}", is_heard: false)
   expect serve(tab) == ["Silver rosette", given_up]
   expect read_menu(tab).tally.contains(", 0 gold,")
@@ -168,7 +157,7 @@ test "a gold that another tab has won is never given up" {
   theirs = `{"bests":[[{"numbered":1},{"stars":3,"cents":940,"rosette":"gold"}]]}`
   tab.store(:local, "records", theirs, is_heard: false)
   tab.click(if is_won_first { "Watch the master" } else { agree })
-  expect is_watching(tab) and not has_given_up(tab)
+  expect is_watching_master(tab) and not has_given_up(tab)
 }
 
 const two_flips = `{"steps":[{"flip":{"first":0,"last":3}},{"flip":{"first":3,"last":4}}]}`
@@ -182,7 +171,9 @@ test "a tab that's behind only catches up, whether it missed a flip before it as
   tab.store(:local, "session", two_flips, is_heard: false)
   tab.click(if is_missed_first { "Watch the master" } else { agree })
   expect tops(tab) == "GLAMBD" and tab.is_visible("2 flips, of 10 at most")
-  expect not is_asking(tab) and not is_watching(tab) and tab.stored(:local, "records") is none
+  expect not is_asking(tab)
+    and not is_watching_master(tab)
+    and tab.stored(:local, "records") is none
   cook(tab, [(4, 5)])
   tab.click("Start over")
   cook(tab, first_master)
@@ -195,23 +186,25 @@ test "the question goes when another tab changes the game" {
   tab.click("Watch the master")
   expect is_asking(tab)
   tab.store(:local, "session", each(two_flips, `{"pick":{"numbered":2}}`))
-  expect not is_asking(tab) and not is_watching(tab) and tab.stored(:local, "records") is none
+  expect not is_asking(tab)
+    and not is_watching_master(tab)
+    and tab.stored(:local, "records") is none
 }
 
 test "another batch's master isn't shown for free by opening it meanwhile" {
   tab = open_shop()
-  tab.click("Watch the master")
-  tab.click(agree)
+  watch_master(tab)
   tab.click("Next flip")
   choose(tab, "Batch 2")
-  expect tops(tab) == "SESPEY" and not is_watching(tab) and not has_given_up(tab)
+  expect tops(tab) == "SESPEY" and not is_watching_master(tab) and not has_given_up(tab)
 }
 
 test "gold stays given up for this visit when nothing can be saved" {
   tab = open_shop()
   tab.set_storage_full(true)
   flip(tab, 1, 4)
-  watch_and_return(tab)
+  watch_master(tab)
+  tab.click("Return to my batch")
   expect tops(tab) == "GLAZED"
   tab.click("Start over")
   cook(tab, first_master)
