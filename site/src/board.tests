@@ -1,5 +1,5 @@
 import test_tabs { css, open_blank_tab, open_tab }
-import ./playing { chef_flips, choices, cook_first_batch, flip, open_shop, tops }
+import ./playing { chef_flips, choices, cook_first_batch, flip, open_shop, read_menu, tops }
 
 with test_tabs
 
@@ -115,4 +115,22 @@ test "results that were saved on an earlier visit stay with their own batches" {
   tab.click("Menu")
   expect tab.texts(css(".specials .choice"))[0] == "Today's special ★ ☆ ☆ Best $1.60"
   expect tab.texts(css(".tally")) == ["2 of 54 stars"]
+}
+
+test "the menu names each rosette, to a screen reader too, and counts only the numbered batches" {
+  bests = [
+    `[{"numbered":1},{"stars":3,"cents":940,"rosette":"gold"}]`,
+    `[{"numbered":2},{"stars":3,"cents":700,"rosette":"silver"}]`,
+    `[{"numbered":3},{"stars":3,"cents":800,"rosette":"silver"}]`,
+    `[{"numbered":18},{"stars":3,"cents":440,"rosette":"bronze"}]`,
+    `[{"daily":"2027-03-01"},{"stars":3,"cents":999,"rosette":"gold"}]`,
+  ]
+
+  tab = open_shop(records: "\{\"bests\":[{bests.join(",")}]}")
+  expect read_menu(tab).tally == "12 of 54 stars, 1 gold, 2 silver, 1 bronze"
+  tab.click("Menu")
+  expect choices(tab)[1] == "SUGARY ★ ★ ★ Best $7.00 Silver"
+  expect tab.texts(css(".specials .choice"))[0] == "Today's special ★ ★ ★ Best $9.99 Gold"
+  expect tab.attribute("Batch 18", "aria-description")
+    == "DEVOUR, 3 of 3 stars, best $4.40, bronze rosette"
 }

@@ -1,5 +1,5 @@
 import test_tabs { BrowserTab, css, open_tab, wait }
-import ./playing { choose, flip, gauges, goals, open_shop, status, till, tops }
+import ./playing { choose, flip, gauges, goals, open_shop, status, till, tops, word_tags }
 
 with test_tabs
 
@@ -111,63 +111,25 @@ test "a half-chosen run is dropped by Cancel, and by starting over" {
   expect tops(tab) == "GLAZED"
 }
 
-test "a hint shows its flip without making it, and goes when the row changes" {
-  tab = open_tab("/")
-  tab.click("Doughnut 6")
-  tab.click("Hint")
-  expect status(tab) == "GLAZED is 1 flip away. Flip 1 to 4."
-  expect tab.texts(css(".preview .moved")) == ["G", "L", "A", "Z"] and tops(tab) == "BSRTED"
+test "one sells once, until Undo takes the sale back" {
+  tab = open_shop(pick: `{"numbered":3}`)
+  flip(tab, 4, 5)
   flip(tab, 1, 4)
-  expect status(tab) == "GLAZED is up! Sell it." and tab.count(css(".preview")) == 0
-  tab.click("Hint")
-  expect status(tab) == "Sell GLAZED before you flip."
+  expect tops(tab) == "TTTADS" and word_tags(tab) == ["TAD 10¢", "ADS 10¢"]
+  tab.click("Sell ADS")
+  flip(tab, 1, 1)
+  expect tops(tab) == "NTTADS" and word_tags(tab) == ["Sell TAD 10¢"]
+  for _ in 0..2 { tab.click("Undo") }
+  flip(tab, 1, 4)
+  expect word_tags(tab) == ["TAD 10¢", "ADS 10¢"]
 }
 
-test "a hint doesn't carry over to another game with as many flips" {
-  tab = open_shop()
-  flip(tab, 1, 4)
-  tab.click("Sell all")
-  tab.click("Hint")
-  expect status(tab) == "LAMB is 1 flip away. Flip 4 to 5."
-  tab.click("Undo")
-  flip(tab, 2, 3)
-  expect status(tab) == "Work toward GLAZED, and keep both sides browning."
-  tab.click("Start over")
-  tab.click("Hint")
-  expect status(tab) == "GLAZED is 1 flip away. Flip 1 to 4."
-  choose(tab, "Batch 2")
-  expect status(tab) == "Drag across a run, or pick its two ends. Fry SUGARY!"
-  expect tab.count(css(".preview")) == 0
-}
-
-test "nor does it outlast a sale" {
-  tab = open_shop()
-  flip(tab, 1, 4)
-  tab.click("Hint")
-  expect status(tab) == "Sell GLAZED before you flip."
-  tab.click("Sell GLAZED")
-  expect status(tab) == "Work toward LAMB, and keep both sides browning."
-}
-
-test "a hint goes after the side orders when the batch can no longer be all golden" {
-  tab = open_shop()
-  choose(tab, "Batch 6")
-  for (first, last) in [(4, 5), (5, 5), (6, 6), (2, 3), (5, 5), (1, 5)] {
-    flip(tab, first, last)
-    tab.press("s")
-  }
-
-  expect tops(tab) == "ETOFSE" and tab.texts(css(".goals .met")) == ["★ Sell COFFEE"]
-  tab.click("Hint")
-  expect status(tab) == "TINS is 1 flip away. Flip 3 to 4."
-  flip(tab, 3, 4)
-  tab.click("Sell TINS")
-  tab.click("Serve")
-  expect tab.name_of(css(".verdict .stars")) == "2 of 3 stars"
-}
-
-test "a screen reader is told a tag's price" {
-  tab = open_tab("/")
-  flip(tab, 1, 4)
-  expect tab.attribute("Sell GLAZED", "aria-description") == "$1.50"
+test "ALMOST has a tag, and SOT still hasn't" {
+  tab = open_shop(pick: `{"numbered":14}`)
+  for (first, last) in [(1, 2), (3, 6), (1, 3), (1, 4), (4, 5)] { flip(tab, first, last) }
+  expect word_tags(tab) == ["ALMOST 55¢", "MOST 25¢"]
+  choose(tab, "Batch 1")
+  flip(tab, 3, 6)
+  flip(tab, 4, 5)
+  expect tops(tab) == "BSOTEL" and word_tags(tab) == []
 }

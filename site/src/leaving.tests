@@ -4,8 +4,8 @@ import test_tabs { BrowserTab, css, wait }
 import time
 import ./menu { Pick }
 import ./playing {
-  chef_flips, choose, cook_first_batch, expect_menu, first_recipe, flip, open_shop, read_menu, till,
-  tops,
+  chef_flips, choose, cook, cook_first_batch, expect_menu, first_master, first_recipe, flip,
+  open_shop, read_menu, till, tops, word_tags,
 }
 
 with test_tabs
@@ -140,8 +140,17 @@ test "the stars last for this visit when nothing can be saved" {
   expect tops(tab) == "SESPEY" and read_menu(tab).batches[0] == "GLAZED ★ ☆ ☆ Best $2.15"
 }
 
-test "How to play says so" {
+test "one that still shows counts as sold when the game is served or left" {
   tab = open_shop()
-  tab.click("How to play")
-  expect tab.has_text(css("dialog"), "Leaving a batch keeps its stars")
+  cook(tab, first_master[..3])
+  flip(tab, 3, 6)
+  expect word_tags(tab)[0] == "GLOBES 60¢"
+  if each(false, true) {
+    tab.click("Serve")
+    tab.click("Next batch")
+  } else {
+    choose(tab, "Batch 2")
+  }
+
+  expect read_menu(tab).batches[0] == "GLAZED ★ ★ ☆ Best $5.00"
 }

@@ -1,6 +1,8 @@
 // Batches that open with a word showing.
 import test_tabs { css, wait }
-import ./playing { award, cook, goals, open_shop, rosette_marks, status, till, tops, watch_master }
+import ./playing {
+  award, cook, goals, open_shop, rosette_marks, status, till, tops, watch_master, word_tags,
+}
 
 with test_tabs
 
@@ -66,11 +68,19 @@ test "following them wins gold, and skipping the opening sale falls short" {
   expect till(tab).last() == if sells_first { "Total $8.30" } else { "Total $8.20" }
 }
 
-test "a gold that was recorded at lower takings is still a gold" {
-  special = `{"daily":"2027-07-29"}`
-  best = `{"stars":3,"cents":585,"rosette":"gold"}`
-  tab = open_shop(pick: special, records: "\{\"bests\":[[{special},{best}]],\"given_up\":[]}")
+// This special opens as SGOABS.
+test "the master's recipe takes just gold's takings, once an opening word is sold" {
+  set_time_limit(120s)
+  tab = open_shop(pick: `{"daily":"2029-12-05"}`)
+  expect word_tags(tab) == ["Sell ABS 10¢"] and tab.is_disabled("Start over")
+  tab.click("Sell ABS")
+  cook(tab, [(1, 5), (2, 4), (2, 2), (5, 6), (3, 4), (1, 2), (3, 4), (3, 3), (4, 6)])
+  tab.click("Serve")
+  expect award(tab) == ["Gold rosette"]
+  tab.click("Close")
+  expect till(tab).last() == "Total $9.95" and rosette_marks(tab)[2] == "Gold $9.95"
   tab.click("Watch the master")
-  expect tab.count(css("dialog")) == 0 and tab.texts(css(".till h2")) == ["The master's recipe"]
-  expect tab.texts(css(".marks div")) == ["The chef takes $4.60", "Your best $5.85"]
+  expect till(tab)[0] == "ABS 10¢"
+  expect status(tab)
+    == "Sell ABS first, and then sell all after each flip. Move 1 of 9: the master flips 1 to 5."
 }

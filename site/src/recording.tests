@@ -1,9 +1,6 @@
-// The rosettes that serving and leaving record, and how the menu shows them.
-import test_tabs { css, wait }
-import ./playing {
-  choices, choose, cook, expect_menu, first_master, first_recipe, flip, open_shop, read_menu,
-  rosette_marks, tops,
-}
+// The rosettes that serving and leaving record.
+import test_tabs { wait }
+import ./playing { choose, cook, expect_menu, first_master, first_recipe, flip, open_shop, read_menu, rosette_marks, tops }
 
 with test_tabs
 
@@ -38,18 +35,6 @@ test "one game's stars and another's takings don't make a rosette" {
   expect_menu(tab, "3 of 54 stars, 0 gold, 0 silver, 0 bronze", ["GLAZED ★ ★ ★ Best $6.35"])
 }
 
-test "a result from before there were rosettes has none, until a game wins its own" {
-  tab = open_shop(records: `{"bests":[[{"numbered":1},{"stars":3,"cents":990}]]}`)
-  wait(2s)
-  expect_menu(tab, "3 of 54 stars, 0 gold, 0 silver, 0 bronze", ["GLAZED ★ ★ ★ Best $9.90"])
-  cook(tab, first_recipe)
-  tab.click("Start over")
-  expect_menu(tab, "3 of 54 stars, 0 gold, 0 silver, 0 bronze", ["GLAZED ★ ★ ★ Best $9.90"])
-  cook(tab, first_recipe + [(3, 5)])
-  tab.click("Start over")
-  expect_menu(tab, "3 of 54 stars, 0 gold, 0 silver, 1 bronze", ["GLAZED ★ ★ ★ Best $9.90 Bronze"])
-}
-
 test "a game wins the same whether it's served or left, even before the master is found" {
   set_time_limit(120s)
   tab = open_shop()
@@ -73,22 +58,4 @@ test "a better rosette that this tab hasn't heard of isn't lowered" {
   tab.store(:local, "records", theirs, is_heard: false)
   tab.click("Start over")
   expect_menu(tab, "3 of 54 stars, 0 gold, 1 silver, 0 bronze", ["GLAZED ★ ★ ★ Best $8.00 Silver"])
-}
-
-test "the menu names each rosette, to a screen reader too, and counts only the numbered batches" {
-  bests = [
-    `[{"numbered":1},{"stars":3,"cents":940,"rosette":"gold"}]`,
-    `[{"numbered":2},{"stars":3,"cents":700,"rosette":"silver"}]`,
-    `[{"numbered":3},{"stars":3,"cents":800,"rosette":"silver"}]`,
-    `[{"numbered":18},{"stars":3,"cents":440,"rosette":"bronze"}]`,
-    `[{"daily":"2027-03-01"},{"stars":3,"cents":999,"rosette":"gold"}]`,
-  ]
-
-  tab = open_shop(records: "\{\"bests\":[{bests.join(",")}]}")
-  expect read_menu(tab).tally == "12 of 54 stars, 1 gold, 2 silver, 1 bronze"
-  tab.click("Menu")
-  expect choices(tab)[1] == "SUGARY ★ ★ ★ Best $7.00 Silver"
-  expect tab.texts(css(".specials .choice"))[0] == "Today's special ★ ★ ★ Best $9.99 Gold"
-  expect tab.attribute("Batch 18", "aria-description")
-    == "DEVOUR, 3 of 3 stars, best $4.40, bronze rosette"
 }

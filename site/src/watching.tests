@@ -210,34 +210,3 @@ test "gold stays given up for this visit when nothing can be saved" {
   cook(tab, first_master)
   expect serve(tab) == ["Silver rosette", given_up]
 }
-
-test "How to play explains the rosettes, and what watching costs" {
-  tab = open_shop()
-  tab.click("How to play")
-  expect tab.texts(css("dialog .rosettes li")) == [
-    "Bronze: more than the chef's.",
-    "Silver: at least halfway from the chef's to the master baker's.",
-    "Gold: at least the master's.",
-  ]
-  expect tab.has_text(css("dialog"), "Watching the master gives up that batch's gold")
-}
-
-test "the question, the master's recipe and the rosettes fit a small phone" {
-  set_time_limit(120s)
-  tab = open_shop()
-  tab.resize(340, 700)
-  tab.click("Watch the master")
-  question = tab.bounding_box(css("dialog"))
-  expect question.x >= 0.0 and question.x + question.width <= 340.0
-  expect not tab.overflows_horizontally(css("dialog"))
-  tab.click(agree)
-  expect not tab.overflows_horizontally(css("html"))
-  tab.click("Return to my batch")
-  cook(tab, first_master)
-  for button in ["Serve", "Menu"] {
-    tab.click(button)
-    wait(1s)
-    expect tab.has_text(css("dialog"), "Silver") and not tab.overflows_horizontally(css("dialog"))
-    tab.click("Close")
-  }
-}

@@ -1,5 +1,5 @@
 import test_tabs { BrowserTab, css, open_tab }
-import ./playing { cook, first_recipe, flip, open_shop, tops }
+import ./playing { cook, first_master, first_recipe, flip, open_shop, tops }
 
 with test_tabs
 
@@ -60,4 +60,17 @@ test "no word is within reach of a burnt row" {
   tab = open_shop()
   cook(tab, List.filled(6, (6, 6)))
   expect tab.is_visible("Burnt on flip 6") and near(tab) == "No word is within two flips."
+}
+
+test "Words lists them, within reach and below" {
+  tab = open_shop()
+  tab.click("Words")
+  listed = tab.texts(css(".by-length li"))
+  expect tab.has_text(css(".spellable"), "can spell 239 of the 5,855 built-in words")
+  expect listed.size == 239 and listed.has("GLOBES") and listed.has("RAD")
+  tab.click("Close")
+  cook(tab, first_master[..3])
+  tab.click("Words")
+  expect tab.texts(css(`[aria-label="One flip away"] li`)).join(" ")
+    == "GLOBES GLOBE LOBES GLOB GRAM LOBE BED GOB LAB LOB MOB RAM"
 }
