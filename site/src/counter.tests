@@ -64,7 +64,7 @@ test "a word that shows twice has one tag, at the run that pays more" {
     and till(tab) == ["YET 15¢", "Tips for even frying 0¢", "Total 15¢"]
 }
 
-test "its better run leaves the other words' tags, and their order, alone" {
+test "a repeated word's better run leaves the other words' tags, and their order, alone" {
   tab = open_shop(pick: `{"daily":"2027-02-07"}`)
   for (first, last) in [(5, 5), (3, 6), (2, 4), (1, 5)] { flip(tab, first, last) }
   expect tops(tab) == "TARTAR"
@@ -111,7 +111,7 @@ test "a half-chosen run is dropped by Cancel, and by starting over" {
   expect tops(tab) == "GLAZED"
 }
 
-test "one sells once, until Undo takes the sale back" {
+test "an added word sells once, until Undo takes the sale back" {
   tab = open_shop(pick: `{"numbered":3}`)
   flip(tab, 4, 5)
   flip(tab, 1, 4)
@@ -124,7 +124,7 @@ test "one sells once, until Undo takes the sale back" {
   expect word_tags(tab) == ["TAD 10¢", "ADS 10¢"]
 }
 
-test "ALMOST has a tag, and SOT still hasn't" {
+test "the added word ALMOST has a tag, and SOT, which isn't built in, has none" {
   tab = open_shop(pick: `{"numbered":14}`)
   for (first, last) in [(1, 2), (3, 6), (1, 3), (1, 4), (4, 5)] { flip(tab, first, last) }
   expect word_tags(tab) == ["ALMOST 55¢", "MOST 25¢"]

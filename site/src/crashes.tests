@@ -69,7 +69,7 @@ test "however far back a crash goes, every result and given-up gold is as it was
   }
 }
 
-test "a result from before there was a copy outlasts a crash too, once the page has seen it" {
+test "a result that's only in local storage outlasts a crash, once the page has seen it" {
   tab = open_shop()
   on_disk = local_storage(tab)
   saved = `{"bests":[[{"numbered":2},{"stars":2,"cents":300}]],"given_up":[{"numbered":1}]}`

@@ -38,13 +38,13 @@ test "the batch whose result was damaged records its next as usual" {
   expect read_menu(tab).batches[3] == "BATTER ★ ★ ☆ Best $2.15"
 }
 
-test "there's no warning when all can be read, or nothing is saved" {
+test "the menu has no warning when every result can be read, or nothing is saved" {
   expect_menu(open_shop(), "0 of 54 stars, 0 gold, 0 silver, 0 bronze")
   tab = open_shop(records: one_damaged.replace(impossible, ""))
   expect_menu(tab, "5 of 54 stars, 1 gold, 0 silver, 0 bronze")
 }
 
-test "if nothing can be read, the page warns, starts afresh and keeps the old text" {
+test "if no saved result can be read, the page warns, starts afresh and keeps the old text" {
   text = each(`{"bes`, `{"bests":[[{"numbered":4},{"stars":4}]]}`)
   tab = open_shop(records: text)
   expect_menu(tab, "0 of 54 stars, 0 gold, 0 silver, 0 bronze", warns: true)
@@ -53,7 +53,7 @@ test "if nothing can be read, the page warns, starts afresh and keeps the old te
   expect tab.stored(:local, "records.unread") == text
 }
 
-test "the warning outlasts a reload, and giving up a gold, which isn't a result" {
+test "the damage warning outlasts a reload, and giving up a gold, which isn't a result" {
   tab = open_shop(records: each(one_damaged, `{"bes`))
   choose(tab, "Batch 3")
   watch_master(tab)
@@ -72,7 +72,7 @@ test "an open menu warns as soon as the saved text is damaged, and stops if it's
   expect not tab.is_visible(damage_warning)
 }
 
-test "the warning outlasts a result that couldn't be saved over the damaged text" {
+test "the damage warning outlasts a result that couldn't be saved over the damaged text" {
   tab = open_shop(records: one_damaged)
   tab.set_storage_full(true)
   cook(tab, first_master[..1])
@@ -101,7 +101,7 @@ type Results = List<Result> where it.size <= 6
 type GivenUp = List<Fault?> where it.size <= 4
 
 // The results are for batches 2 and up, and the given-up golds for batches 10 and up.
-test "whichever entries are damaged, and however, just those are ignored" (
+test "whichever saved entries are damaged, and however, just those are ignored" (
   results: Results,
   given_up: GivenUp,
   is_cut_short: Bool,
@@ -155,7 +155,7 @@ test "a result that's damaged in one of its two places is taken from the other, 
   expect_menu(tab, "7 of 54 stars, 1 gold, 0 silver, 0 bronze")
 }
 
-test "a crash costs no more for a damaged entry in the copy" {
+test "after a crash, a damaged entry in the backup costs no other entry" {
   tab = open_shop()
   tab.store_file("records", one_damaged.bytes)
   tab.reload()

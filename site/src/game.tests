@@ -56,7 +56,7 @@ test "a word that shows twice is offered once, at its leftmost run on a tie" {
 
 // Four flips of the whole row leave every face at shade 2. Turning two doughnuts over and back then
 // makes just their tops golden.
-test "otherwise it sells at the run that pays more, on either side" {
+test "a word that shows twice sells at the run that pays more, on either side" {
   (golden, better) = each((run(1, 2), run(1, 3)), (run(5, 6), run(4, 6)))
   var game = jam_twice(List.filled(4, run(1, 6)) + [golden, golden])
   tag = Sale { word: "JAM", run: better, demand: :featured, cents: 120 }
@@ -100,7 +100,7 @@ test "the chef sells everything that shows" {
 }
 
 // On the way, a word shows twice with a golden letter more on the right. At the left it was $4.95.
-test "the chef sells at the better run too" {
+test "the chef sells a word that shows twice at its better run" {
   expect chef_takings(Pick.surprise(9265).batch()) == 500
 }
 

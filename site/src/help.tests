@@ -4,7 +4,7 @@ import ./playing { open_shop }
 
 with test_tabs
 
-test "How to play says so" {
+test "How to play says that leaving a batch keeps its stars" {
   tab = open_shop()
   tab.click("How to play")
   expect tab.has_text(css("dialog"), "Leaving a batch keeps its stars")

@@ -33,7 +33,7 @@ test "a hint doesn't carry over to another game with as many flips" {
   expect tab.count(css(".preview")) == 0
 }
 
-test "nor does it outlast a sale" {
+test "a hint goes when a word is sold" {
   tab = open_shop()
   flip(tab, 1, 4)
   tab.click("Hint")

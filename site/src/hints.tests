@@ -78,7 +78,7 @@ test "the hints win every star that's still to be had" (seed: u32) {
 
 // Generated games seldom spoil the browning while the side orders can still be made. These flips
 // nearly do, and some sixth flips finish the job.
-test "and that includes the side orders' star, once the browning's is lost" {
+test "the hints still win the side orders' star once the browning's is lost" {
   set_time_limit(120s)
   sixth = all_runs[each(0..all_runs.size)]
   var game = Game(Pick.numbered(6).batch())

@@ -28,7 +28,7 @@ test "choosing another batch keeps the stars, and shows no receipt" {
   expect read_menu(tab) == kept
 }
 
-test "so do Start over and Surprise me, and words that are still showing count as sold" {
+test "Start over and Surprise me keep the stars, and words that still show count as sold" {
   tab = open_shop()
   flip(tab, 1, 4)
   tab.click("Start over")
@@ -118,7 +118,7 @@ test "leaving never lowers a best result, even one that this tab hasn't heard of
   expect read_menu(tab) == kept
 }
 
-test "another tab sees the result, and doesn't record it against the next batch" {
+test "another tab sees a left game's result, and doesn't record it against the next batch" {
   first = open_shop()
   second = open_shop()
   flip(first, 1, 4)
@@ -140,7 +140,7 @@ test "the stars last for this visit when nothing can be saved" {
   expect tops(tab) == "SESPEY" and read_menu(tab).batches[0] == "GLAZED ★ ☆ ☆ Best $2.15"
 }
 
-test "one that still shows counts as sold when the game is served or left" {
+test "an added word that still shows counts as sold when the game is served or left" {
   tab = open_shop()
   cook(tab, first_master[..3])
   flip(tab, 3, 6)

@@ -20,7 +20,7 @@ test "the chef's recipe makes every order without burning, a flip at a time" {
   expect tops(tab) == "GLAZED"
 }
 
-test "watching leaves the player's own batch and records alone" {
+test "watching the chef leaves the player's own batch and records alone" {
   tab = open_tab("/")
   flip(tab, 6, 6)
   tab.click("Doughnut 2")

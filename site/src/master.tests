@@ -68,7 +68,7 @@ test "the chef's recipe stands in for one that misses a star, burns or takes les
   expect master.recipe == glazed().recipe and master.cents == 430
 }
 
-test "and so it does for a richer one that misses a star" {
+test "the chef's recipe stands in for a richer one that misses a star" {
   batch = Pick.numbered(1).batch()
   rich = [run(1, 4), run(4, 5), run(5, 5), run(3, 6), run(1, 5), run(4, 4), run(1, 4)]
   expect following(batch, rich).stars() == 2 and following(batch, rich).takings() > 475

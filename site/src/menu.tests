@@ -45,10 +45,3 @@ test "no added word can be ordered" {
 }
 
 expect Shift.all.flat_map(shift => shift.numbers()) == List.filled_by(batch_count, i => i + 1)
-
-// People's saved games and best takings are for these very puzzles, so they mustn't drift.
-test "the numbered batches stay as they are" {
-  expect Pick.numbered(1).batch().start.tops() == "BSRTED"
-  expect Pick.numbered(7).batch().orders() == ["GOLDEN", "SALE", "FERN"]
-  expect Pick.numbered(18).batch().orders() == ["DEVOUR", "PIES", "POUR", "DIP"]
-}

@@ -227,13 +227,13 @@ fn play_both(actions: [Action], deal: Deal = :glazed) {
 
 type Actions = List<Action> where it.size <= 12
 
-test "the page plays by the rules" (actions: Actions) {
+test "the page matches the model on generated games" (actions: Actions) {
   set_time_limit(5m)
   play_both(actions)
 }
 
 // Generated games seldom last this long. The ninth flip and the eleventh, which burns, show GLAZED.
-test "and goes on doing so to the last flip, and all the way back" {
+test "the page matches the model to the last flip, and through Undo all the way back" {
   whole_row = Action.flip(Run { first: 0, last: 5 })
   play_both(
     List.filled(8, whole_row)
@@ -245,7 +245,7 @@ test "and goes on doing so to the last flip, and all the way back" {
 
 // Generated games seldom win more than a star. These follow the recipe to one, two and three, with
 // worse games between, and end with the last flip's words unsold.
-test "and records the same results whether the games are served or left" {
+test "the page records the model's results, whether the games are served or left" {
   set_time_limit(120s)
   ending = each(Action.serve, Action.start_over, Action.visit_batch_2)
   var actions = List<Action>()
@@ -259,7 +259,7 @@ test "and records the same results whether the games are served or left" {
 
 // These win bronze, silver, gold's takings and then bronze again, and end with the last flip's
 // words unsold. The master is watched before any of them, or not at all.
-test "and the same rosettes, however the games end and whenever the master is watched" {
+test "the page records the model's rosettes, however games end and whenever gold is given up" {
   set_time_limit(5m)
   ending = each(Action.serve, Action.start_over, Action.watch_master(agrees: false))
   watched_before = each(0, 2, 3, 4)
@@ -279,7 +279,7 @@ test "and the same rosettes, however the games end and whenever the master is wa
 
 // These flips show YETYET and TARTAR. Turning the whole row over and back browns the letters
 // further, so that the runs' prices part and then meet.
-test "and prices a word that shows twice by the rules" {
+test "the page prices a word that shows twice as the model does" {
   (deal, runs) = each(
     (Deal.yeasty, [(3, 5), (4, 6), (5, 5), (3, 6)]),
     (Deal.treats, [(5, 5), (3, 6), (2, 4), (1, 5)]),
@@ -291,7 +291,7 @@ test "and prices a word that shows twice by the rules" {
 }
 
 // Undo leaves a sale from before the first flip, and Start over takes it back.
-test "and sells a word that shows as the batch opens" {
+test "the page sells a word that shows as the batch opens, as the model does" {
   away = Action.flip(samples.run(1, 6))
   play_both(
     [:reload, :sell(1), :undo, :reload, :start_over, :sell_all, away, :undo, :undo, :start_over]

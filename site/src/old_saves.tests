@@ -31,12 +31,12 @@ const old_session = `{"pick":{"numbered":1},"steps":[{"flip":{"first":0,"last":3
   + `{"flip":{"first":4,"last":4}},{"flip":{"first":2,"last":5}},`
   + `{"sell":"GLOBE"},{"sell":"LOBES"},{"sell":"GLOB"},{"sell":"LOBE"},{"sell":"LOB"}]}`
 
-test "a game that was saved before them doesn't gain a sale" {
+test "a game that was saved before the added words doesn't gain a sale" {
   tab = open_shop(session: old_session)
   expect till(tab).last() == "Total $4.40" and word_tags(tab) == ["Sell GLOBES 60¢"]
 }
 
-test "a gold that was won before them is kept, and the master is still free to watch" {
+test "a gold from before the added words is kept, and the master is still free to watch" {
   saved = `{"bests":[[{"numbered":1},{"stars":3,"cents":940,"rosette":"gold"}]],"given_up":[]}`
   tab = open_shop(records: saved)
   expect_menu(tab, "3 of 54 stars, 1 gold, 0 silver, 0 bronze", ["GLAZED ★ ★ ★ Best $9.40 Gold"])

@@ -40,7 +40,7 @@ test "both recipes name the opening words before their first flip, and have sold
   expect status(tab) == opening
 }
 
-test "the master shows the flips that take gold's takings" {
+test "on a batch that opens with a word, the master shows the flips that take gold's takings" {
   tab = open_shop(pick: simstr)
   watch_master(tab)
   expect tab.texts(css(".marks div")) == ["The chef takes $6.05"]
@@ -53,7 +53,7 @@ test "the master shows the flips that take gold's takings" {
   expect status(tab) == "That's three stars and $8.30, with nothing burnt."
 }
 
-test "following them wins gold, and skipping the opening sale falls short" {
+test "the master's flips win gold with the opening sale, and fall short without it" {
   set_time_limit(120s)
   tab = open_shop(pick: simstr)
   expect tops(tab) == "SIMSTR"

@@ -26,7 +26,7 @@ fn after_any_flip(game: Game) -> List<Game> {
 type Flips = Int where 0 <= it <= 11
 
 // Random flips soon burn something, so this takes a safe one for as long as there is one.
-test "the lists match a try of every word after every flip" (seed: u32, flips: Flips) {
+test "the words within reach match a try of every word after every flip" (seed: u32, flips: Flips) {
   set_time_limit(5m)
   var game = Game(Pick.surprise(seed).batch())
   for _ in 0..flips {

@@ -15,7 +15,7 @@ fn stars_of(tab: BrowserTab) -> Text { tab.name_of(css(".verdict .stars")) }
 fn sums(tab: BrowserTab) -> List<Text> { tab.texts(css(".sums div")) }
 
 // After the recipe, the shades are 3/5 on the third doughnut and 4/4 on the rest, and MAD shows.
-test "the recipe earns three stars, and leads on to the next batch" {
+test "the chef's recipe earns three stars, and leads on to the next batch" {
   tab = open_tab("/")
   cook_first_batch(tab)
   tab.click("Serve")

@@ -1,6 +1,9 @@
 // The rosettes that serving and leaving record.
 import test_tabs { wait }
-import ./playing { choose, cook, expect_menu, first_master, first_recipe, flip, open_shop, read_menu, rosette_marks, tops }
+import ./playing {
+  choose, cook, expect_menu, first_master, first_recipe, flip, open_shop, read_menu, rosette_marks,
+  tops,
+}
 
 with test_tabs
 

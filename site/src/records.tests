@@ -12,7 +12,7 @@ fn records_of(entries: Entries, given_up: Batch?) -> Records {
   made
 }
 
-test "one copy has all of another just when merging would change nothing" (
+test "one copy of the records has all of another just when merging would change nothing" (
   ours: (Entries, Batch?),
   theirs: (Entries, Batch?),
 ) {

@@ -57,7 +57,11 @@ test "a route is safe, and as short as a plain search finds" (choices: [u8], fli
 }
 
 // Unlike the sample, these often have one letter on several doughnuts, as in COFFEE.
-test "so is a route to any order of a real batch" (seed: u32, choices: [u8], flips: Flips) {
+test "a route to any order of a real batch is safe, and the shortest" (
+  seed: u32,
+  choices: [u8],
+  flips: Flips,
+) {
   set_time_limit(120s)
   batch = Pick.surprise(seed).batch()
   row = wander(batch.start, choices, flips)

@@ -31,7 +31,7 @@ test "a text that's cut short gives just the entries that it has in full" {
   }
 }
 
-test "a list that's no longer a list doesn't cost the other, in either order" {
+test "a saved list that's no longer a list doesn't cost the other, in either order" {
   expect records_in("\{{golds},\"bests\":7}") == Records { given_up: whole().given_up }
   expect records_in("\{\"given_up\":7,{bests}}") == Records { bests: whole().bests }
 }
@@ -47,12 +47,12 @@ test "a batch that's listed twice keeps the better of each" {
   expect records_in(twice)?.best(:numbered(1)) == Best { stars: 3, cents: 9 }
 }
 
-test "a list is still found when its name has lost a quote" {
+test "a saved list is still found when its name has lost a quote" {
   expect records_in("?\"given_up{bests}")?.bests == whole().bests
   expect records_in("\{{bests},{golds[1..]}}") == whole()
 }
 
-test "no text makes it panic, or hides the entries after it" (noise: Text) {
+test "no text makes salvage panic, or hides the entries after it" (noise: Text) {
   // The noise may hold entries of its own.
   found = records_in("?{noise}{bests}") else Records {}
   var merged = copy found

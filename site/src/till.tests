@@ -26,8 +26,8 @@ test "a batch can be played before its master is found, and never shows another'
   expect rosette_marks(tab) == ["Bronze $4.05", "Silver $6.50", "Gold $8.95"]
 }
 
-// The page runs as JavaScript, and this test as native code.
-test "a master takes the same on both" {
+// This test itself runs as native code.
+test "a master takes the same in the page's JavaScript as in native code" {
   today = time.Date.parse("2027-01-09") else panic("that's a date")
   pick = each(Pick.numbered(18), Pick.daily(today), Pick.surprise(4_294_967_295))
   tab = open_shop(pick: json.encode(pick))

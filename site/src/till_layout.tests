@@ -69,7 +69,7 @@ test "every sale can be read by keyboard" {
   expect_figures_in_sight(tab, 1280, 800)
 }
 
-test "the fullest till keeps them in sight too, and so does the master's recipe" {
+test "the fullest till keeps the total and the rosettes in sight, during the master's recipe" {
   set_time_limit(120s)
   special = `{"daily":"2027-01-12"}`
   best = "[{special},\{\"stars\":1,\"cents\":150}]"

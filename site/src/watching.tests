@@ -24,7 +24,7 @@ fn serve(tab: BrowserTab) -> List<Text> {
   said
 }
 
-test "declining changes nothing, and keys don't reach the batch from the question" {
+test "declining to watch the master changes nothing, and the question keeps keys from the batch" {
   tab = open_shop()
   flip(tab, 1, 4)
   session = tab.stored(:local, "session")
@@ -36,7 +36,7 @@ test "declining changes nothing, and keys don't reach the batch from the questio
   expect tab.stored(:local, "session") == session and tab.stored(:local, "records") is none
 }
 
-test "the question says what watching costs, or that the gold has already been given up" {
+test "the question says what watching the master costs, or that the gold is already given up" {
   tab = open_shop()
   tab.click("Watch the master")
   expect tab.texts(css("dialog p"))
@@ -48,7 +48,7 @@ test "the question says what watching costs, or that the gold has already been g
     == ["You've already given up this batch's gold, so its games win silver at most."]
 }
 
-test "agreeing shows the recipe, records the player's game, and keeps it open" {
+test "agreeing shows the master's recipe, records the player's game, and keeps it open" {
   tab = open_shop()
   flip(tab, 1, 4)
   tab.click("Watch the master")
@@ -69,7 +69,7 @@ test "agreeing shows the recipe, records the player's game, and keeps it open" {
   expect_menu(tab, "1 of 54 stars, 0 gold, 0 silver, 0 bronze", ["GLAZED ★ ☆ ☆ Best $2.15"])
 }
 
-test "that batch then wins silver at most, after Undo, a reload and Start over too" {
+test "a batch whose gold is given up wins silver at most, after Undo, a reload and Start over too" {
   set_time_limit(120s)
   tab = open_shop()
   cook(tab, [(1, 4), (4, 5)])
@@ -92,7 +92,7 @@ test "that batch then wins silver at most, after Undo, a reload and Start over t
   expect serve(tab) == ["Gold rosette"]
 }
 
-test "it asks nothing once this game has won gold, or a recorded one has" {
+test "Watch the master asks nothing once this game has won gold, or a recorded one has" {
   set_time_limit(120s)
   tab = open_shop()
   cook(tab, first_master[..9])
@@ -107,7 +107,7 @@ test "it asks nothing once this game has won gold, or a recorded one has" {
   expect is_watching_master(tab) and not has_given_up(tab)
 }
 
-test "a surprise's gold is given up too, and still no result is recorded" {
+test "a surprise's gold can be given up, though no result is recorded for it" {
   set_time_limit(120s)
   tab = open_shop(pick: json.encode(Pick.surprise(8)))
   watch_master(tab)
@@ -120,7 +120,7 @@ test "a surprise's gold is given up too, and still no result is recorded" {
   expect not has_given_up(tab)
 }
 
-test "the chef and the hints cost nothing" {
+test "the chef and the hints don't cost the gold" {
   tab = open_shop()
   tab.click("Hint")
   tab.click("Watch the chef")
@@ -129,7 +129,7 @@ test "the chef and the hints cost nothing" {
   expect serve(tab) == ["Gold rosette"]
 }
 
-test "it holds in another tab" {
+test "a gold that's given up in one tab is given up in another" {
   set_time_limit(120s)
   (first, second) = (open_shop(), open_shop())
   watch_master(first)
@@ -140,7 +140,7 @@ test "it holds in another tab" {
   expect serve(second) == ["Silver rosette", given_up]
 }
 
-test "and in one that never heard of it" {
+test "a given-up gold can't be won in a tab that never heard it was given up" {
   set_time_limit(120s)
   pick = each(Pick.numbered(1), Pick.surprise(8))
   tab = open_shop(pick: json.encode(pick))
@@ -162,7 +162,7 @@ test "a gold that another tab has won is never given up" {
 
 const two_flips = `{"steps":[{"flip":{"first":0,"last":3}},{"flip":{"first":3,"last":4}}]}`
 
-test "a tab that's behind only catches up, whether it missed a flip before it asked or after" {
+test "Watch the master only catches up if its tab missed a flip, before the question or after" {
   set_time_limit(120s)
   tab = open_shop()
   flip(tab, 1, 4)
@@ -180,7 +180,7 @@ test "a tab that's behind only catches up, whether it missed a flip before it as
   expect serve(tab) == ["Gold rosette"]
 }
 
-test "the question goes when another tab changes the game" {
+test "the question about giving up gold goes when another tab changes the game" {
   tab = open_shop()
   flip(tab, 1, 4)
   tab.click("Watch the master")
@@ -191,7 +191,7 @@ test "the question goes when another tab changes the game" {
     and tab.stored(:local, "records") is none
 }
 
-test "another batch's master isn't shown for free by opening it meanwhile" {
+test "opening another batch during the master's recipe doesn't show that batch's for free" {
   tab = open_shop()
   watch_master(tab)
   tab.click("Next flip")

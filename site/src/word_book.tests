@@ -25,7 +25,7 @@ fn near(tab: BrowserTab) -> Text {
   said
 }
 
-test "it begins with the words one and two flips away, in the player's own game" {
+test "Words begins with the words one and two flips away, in the player's own game" {
   tab = open_shop()
   cook(tab, [(1, 4), (6, 6), (6, 6), (6, 6)])
   expect tops(tab) == "GLAZEO"
@@ -39,7 +39,7 @@ test "it begins with the words one and two flips away, in the player's own game"
   expect tab.is_visible("5 flips, of 10 at most") and near(tab) == "No word is within two flips."
 }
 
-test "one list may be empty" {
+test "Words says so when no word is two flips away, and still lists those one away" {
   tab = open_shop()
   cook(tab, first_recipe)
   expect tops(tab) == "MADGLB"
@@ -62,7 +62,7 @@ test "no word is within reach of a burnt row" {
   expect tab.is_visible("Burnt on flip 6") and near(tab) == "No word is within two flips."
 }
 
-test "Words lists them, within reach and below" {
+test "Words lists the added words, both within reach and among all that can be spelled" {
   tab = open_shop()
   tab.click("Words")
   listed = tab.texts(css(".by-length li"))

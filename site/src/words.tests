@@ -19,7 +19,7 @@ test "the added words are the 32 that were asked for" {
   expect added == split("{short} {long}") and added.all(word => is_built_in(word))
 }
 
-test "nothing else is a word" {
+test "a text that isn't listed isn't a built-in word" {
   expect not is_built_in(each("", "A", "AT", "SOT", "GLAZ", "GLAZEDX", "glazed", "ZZZ"))
 }
 
