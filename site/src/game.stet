@@ -30,6 +30,8 @@ pub type Game {
   claim every doughnut in @row.doughnuts {
     doughnut.top.shade + doughnut.under.shade == @flips.size
   }
+  // Every price is a whole number of 5¢ coins.
+  claim @sales.sum(sale => sale.cents) % 5 == 0
   // Only built-in words are sold, and none of them twice.
   claim every sale in @sales { words.is_built_in(sale.word) }
   claim every a in 0..@sales.size {
@@ -207,6 +209,7 @@ pub fn Game.tip_cents(self) -> Int {
 
 pub fn Game.takings(self) -> Int {
   claim result == @sales.sum(sale => sale.cents) + @row.doughnuts.sum(prices.listed_tip)
+  claim result % 5 == 0
 
   @word_cents() + @tip_cents()
 }
@@ -241,6 +244,12 @@ pub fn following(batch: Batch, recipe: [Run]) -> Game {
   claim result.batch == batch and (result.flips == recipe or result.row.is_burnt())
   claim result.flips.size <= recipe.size and result.flips == recipe[..result.flips.size]
   claim result.offers().is_empty()
+
+  // The chef's recipe burns nothing, wherever it's stopped.
+  claim if recipe.size <= batch.recipe.size and recipe == batch.recipe[..recipe.size] {
+    result.flips == recipe and not result.row.is_burnt()
+  }
+
   claim if recipe == batch.recipe { result.stars() == 3 }
 
   var game = Game(batch)
@@ -261,16 +270,19 @@ pub fn following(batch: Batch, recipe: [Run]) -> Game {
   game
 }
 
-// The chef follows the first flips of the batch's own recipe.
-pub fn cooked_by_chef(batch: Batch, flips: Size) -> Game {
-  require flips <= batch.recipe.size
-  claim result.batch == batch and result.flips == batch.recipe[..flips]
+// The chef follows the batch's own recipe.
+pub fn cooked_by_chef(batch: Batch) -> Game {
+  claim result.batch == batch and result.flips == batch.recipe
   claim not result.row.is_burnt()
 
   // Every batch can be won, by moves and sales that a player can make.
-  claim if flips == batch.recipe.size { result.stars() == 3 }
+  claim result.stars() == 3
 
-  following(batch, batch.recipe[..flips])
+  following(batch, batch.recipe)
 }
 
-pub fn chef_takings(batch: Batch) -> Int { cooked_by_chef(batch, batch.recipe.size).takings() }
+pub fn chef_takings(batch: Batch) -> Int {
+  claim result % 5 == 0
+
+  cooked_by_chef(batch).takings()
+}

@@ -94,7 +94,7 @@ test "a burn ends the cooking and takes the stars" {
 }
 
 test "the chef sells everything that shows" {
-  game = cooked_by_chef(glazed(), 6)
+  game = cooked_by_chef(glazed())
   expect prices_of(game.sales) == ["GLAZED 150", "GLAZE 35", "LAZE 20", "ZED 10", "JAM 35"]
   expect game.takings() == 250 + 180 and game.stars() == 3
 }

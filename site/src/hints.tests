@@ -1,5 +1,5 @@
 import sim
-import ./game { cooked_by_chef }
+import ./game { following }
 import ./menu { Pick, batch_count }
 import ./row { all_runs }
 import ./samples { recipe, run, selling_all }
@@ -43,11 +43,17 @@ test "following the hints earns three stars on every numbered batch, and burns n
   }
 }
 
+// A surprise, after the first flips of the chef's recipe.
+fn begun_by_chef(seed: u32, flips: Int) -> Game {
+  batch = Pick.surprise(seed).batch()
+  following(batch, batch.recipe[..flips])
+}
+
 type RecipeFlips = Int where 0 <= it <= 8
 
 test "the hints finish any batch as well as the chef would" (seed: u32, flips: RecipeFlips) {
   set_time_limit(5m)
-  expect stars_from_hints(cooked_by_chef(Pick.surprise(seed).batch(), flips)) == 3
+  expect stars_from_hints(begun_by_chef(seed, flips)) == 3
 }
 
 // The most stars that any flips at all can end with, found by trying them all.
@@ -67,7 +73,7 @@ fn most_stars(game: Game) -> Int {
 // The player leaves the recipe at some point, and asks for help after the fifth flip.
 test "the hints win every star that's still to be had" (seed: u32) {
   set_time_limit(5m)
-  var game = cooked_by_chef(Pick.surprise(seed).batch(), sim.one_of([4, 3, 1]))
+  var game = begun_by_chef(seed, sim.one_of([4, 3, 1]))
   while game.flips.size < 5 {
     game.flip(sim.one_of(all_runs))
     game.sell_all()

@@ -1,8 +1,11 @@
 // Invents a batch backward: first a recipe that cooks evenly, and then letters that make it spell.
-// Nothing here has to be right for the rules to hold, since `Batch.verified` has the last word.
+//
+// Saved games and results name a batch only by its number, date or seed. So changing a constant, a
+// choice or the order of the random draws here can give every saved game a different puzzle.
+// `Batch.verified` checks only that a batch can be won, and dealt.tests that it hasn't changed.
 import random { Rng }
 import ./batch { Batch }
-import ./game { following }
+import ./game { cooked_by_chef }
 import ./row { Row, Run, all_runs, row_size }
 import ./words
 
@@ -38,10 +41,15 @@ fn with_best_ending(batch: Batch) -> Batch {
   choices.max_by(takings_as_dealt) else panic("the batch's own last flip is one of the choices")
 }
 
-// What the chef takes without the added words.
+// Dealing goes by just the words that there were when batches were first dealt. If it noticed the
+// added ones, each new word could change a batch that players have saved.
+fn counts_in_dealing(word: Str) -> Bool { not words.added.has(word) }
+
+// An added word mustn't make another last flip the best, so this leaves out what it sells for.
 fn takings_as_dealt(batch: Batch) -> Int {
-  cooked = following(batch, batch.recipe)
-  cooked.takings() - cooked.sales.filter(sale => words.added.has(sale.word)).sum(sale => sale.cents)
+  cooked = cooked_by_chef(batch)
+  counted = cooked.sales.filter(sale => counts_in_dealing(sale.word))
+  counted.sum(sale => sale.cents) + cooked.tip_cents()
 }
 
 fn attempt(brief: Brief, edit rng: Rng) -> Batch? {
@@ -131,10 +139,11 @@ fn Stamps.spell(self, faces: Str, edit rng: Rng) -> Text {
   letters
 }
 
-// Nothing but an added word is given away at the start, and no doughnut has the same letter on both
-// faces.
+// No word is given away at the start, no doughnut has the same letter on both faces, and the
+// featured word isn't too near. An added word may show, since refusing that start would deal the
+// seed another batch.
 fn is_good_start(start: Row, brief: Brief) -> Bool {
-  words.found_in(start.tops()).all(word => words.added.has(word))
+  not words.found_in(start.tops()).any(word => counts_in_dealing(word))
     and start.doughnuts.all(doughnut => doughnut.top.letter != doughnut.under.letter)
     and not is_within(start, brief.featured, min(brief.depth - 1, deepest_check))
 }

@@ -2,7 +2,7 @@ import ./game { cooked_by_chef }
 
 fn expect_three_stars(pick: Pick) {
   batch = pick.batch()
-  expect cooked_by_chef(batch, batch.recipe.size).stars() == 3
+  expect cooked_by_chef(batch).stars() == 3
   expect words.found_in(batch.start.tops()).all(word => words.added.has(word))
 }
 

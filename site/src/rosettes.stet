@@ -25,14 +25,18 @@ pub fn without_gold(rosette: Rosette?) -> Rosette? {
   if rosette == :gold { :silver } else { rosette }
 }
 
-// Every price and tip is a whole number of these.
+// All takings are a whole number of these, as `Game.takings` claims.
 const coin = 5
 
 // The takings that a batch's rosettes are measured against.
-pub data Marks { chef: Int, master: Int, is_gold_given_up: Bool = false } where chef <= master
+pub data Marks { chef: Int, master: Int, is_gold_given_up: Bool = false }
+  where chef <= master and chef % coin == 0
 
-// What bronze needs, unless the master takes no more than the chef.
-pub fn bronze_mark(chef: Int) -> Int { chef + coin }
+// Bronze needs a coin more than the chef takes, but never more than gold does. The till shows it
+// before the master is found, when `master` is none.
+pub fn bronze_mark(chef: Int, master: Int?) -> Int {
+  if master is some(gold) { min(chef + coin, gold) } else { chef + coin }
+}
 
 pub fn Marks.needed_for(self, rosette: Rosette) -> Int {
   claim if rosette == :gold { result == @master }
@@ -42,7 +46,7 @@ pub fn Marks.needed_for(self, rosette: Rosette) -> Int {
   claim if rosette == :silver { result % 5 == 0 and 0 <= 2 * result - (@chef + @master) < 10 }
 
   match rosette {
-    :bronze => min(bronze_mark(@chef), @master)
+    :bronze => bronze_mark(@chef, @master)
     :silver => (@chef + @master).ceil_div(2 * coin) * coin
     :gold => @master
   }
@@ -61,7 +65,7 @@ fn Marks.met_by(self, cents: Int) -> Rosette? {
   }
 
   if cents >= @needed_for(:silver) { return :silver }
-  if cents > @chef { :bronze } else { none }
+  if cents >= @needed_for(:bronze) { :bronze } else { none }
 }
 
 // The next rosette up, and how much more it needs.
@@ -77,7 +81,7 @@ pub fn Marks.gap_from(self, cents: Int) -> Gap? {
   }
 
   // No smaller sum of whole coins would do.
-  claim if result is some(gap) and @chef % 5 == 0 {
+  claim if result is some(gap) {
     every more in 0..gap.cents {
       if (cents + more) % 5 == 0 { @met_by(cents + more) == @met_by(cents) }
     }

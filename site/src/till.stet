@@ -97,7 +97,7 @@ view Rosettes() {
           if rivals.marks is some(marks) {
             {money(marks.needed_for(rosette))}
           } else if rosette == :bronze {
-            {money(bronze_mark(rivals.chef_cents))}
+            {money(bronze_mark(rivals.chef_cents, none))}
           } else {
             <span role="img" aria-label="Being worked out">"…"</span>
           }
