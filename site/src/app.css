@@ -1,6 +1,22 @@
 .shop {
+  /* Across a wide window go a margin, the channel in the fryer's frame, a gap, the till and a margin. */
+  --shop-margin: 12px;
+  --fryer-frame: 10px;
+  --column-gap: 24px;
+  /* The till is this many pixels wide with text of the usual 16px. */
+  --till-pixels: 290;
+  --beside-channel: calc(2 * (var(--shop-margin) + var(--fryer-frame)) + var(--column-gap) + var(--till-pixels) * 1px);
+
+  /* The awning, the tickets, the fryer's frame and knobs, the counter and the gaps between them, as
+     measured with 16px text. Raise this if one grows. small_windows.tests checks that they fit. */
+  --above-and-below-channel: 410px;
+  /* The picture's width over its height, from layout.stet. */
+  --channel-aspect: 2.47;
+
   /* The fryer is as large as it can be with the counter still in the window. */
-  --shop-width: clamp(940px, (100dvh - 410px) * 2.47 + 358px, 1440px);
+  --channel-width: calc((100dvh - var(--above-and-below-channel)) * var(--channel-aspect));
+  --shop-width: clamp(940px, var(--channel-width) + var(--beside-channel), 1440px);
+
   background: none;
   color: var(--cocoa);
 }
@@ -13,7 +29,7 @@
   justify-content: space-between;
   gap: 12px;
   margin-bottom: 30px;
-  padding: 8px calc(max(0px, 50% - var(--shop-width) / 2) + 12px);
+  padding: 8px calc(max(0px, 50% - var(--shop-width) / 2) + var(--shop-margin));
   background: var(--berry);
   color: var(--cream);
 }
@@ -53,27 +69,55 @@ nav button:hover { background: #0003; }
 
 main {
   display: grid;
-  /* The till widens with the text, so that its lines don't wrap. */
-  grid-template-columns: minmax(0, 1fr) clamp(290px, 18.125rem, 35vw);
+  grid-template-columns: minmax(0, 1fr);
   align-items: start;
-  gap: 24px;
+  gap: 14px;
   max-width: var(--shop-width);
   margin: 0 auto;
-  padding: 0 12px 20px;
+  padding: 0 6px 20px;
 }
 
 .kitchen, .wall { display: grid; grid-template-columns: minmax(0, 1fr); gap: 14px; }
 
 .kitchen { container-type: inline-size; }
 
-/* Only enlarged text makes a window this tall in pixels and this short in lines. The till's figures
-   then need the legend's room. */
-@media screen and (width > 900px) and (height >= 600px) and (height < 37.5em) {
-  .wall > :global(.legend) { order: 1; }
-}
+/* In a wide window, the till stands beside the fryer. */
+@media (width > 900px) {
+  main {
+    /* The till widens with the text, so that its lines don't wrap. */
+    --till-width: clamp(var(--till-pixels) * 1px, var(--till-pixels) * 1rem / 16, 35vw);
+    grid-template-columns: minmax(0, 1fr) var(--till-width);
+    gap: var(--column-gap);
+    padding-inline: var(--shop-margin);
+  }
 
-@media (max-width: 900px) {
-  main { grid-template-columns: minmax(0, 1fr); gap: 14px; padding-inline: 6px; }
+  /* There its sales scroll, in the height that the rest leaves in the window. A phone on its side
+     can be this wide, but not this tall, and so it lists them in full. */
+  @media screen and (height >= 600px) {
+    .wall :global(.takings) { container-type: inline-size; }
+
+    .wall :global(.sales) {
+      /* A reversed column stays scrolled to its end, where the newest sale is. */
+      display: flex;
+      flex-direction: column-reverse;
+      max-height: max(4.5lh, 100dvh - var(--height-without-sales));
+      overflow: hidden auto;
+      /* The scroll bar goes in the paper's margin, so that the prices stay in line with the total. */
+      margin-inline: -4px -14px;
+      padding-left: 4px;
+      outline-offset: -2px;
+      scrollbar-width: thin;
+      scrollbar-color: #a8907b transparent;
+    }
+
+    .wall :global(.sales dl) { width: 100cqw; }
+
+    /* This is the same 600px with 16px text, so only enlarged text meets both conditions. The
+       till's figures then need the legend's room. */
+    @media (height < 37.5em) {
+      .wall > :global(.legend) { order: 1; }
+    }
+  }
 }
 
 @media (max-width: 820px) {

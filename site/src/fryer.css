@@ -1,5 +1,5 @@
 .fryer {
-  padding: 10px 10px 0;
+  padding: var(--fryer-frame) var(--fryer-frame) 0;
   border-radius: 22px;
   background: linear-gradient(#dfe6e6, #aebabb 82%, #cfd8d8 84%, #93a0a2);
   box-shadow: 0 14px 30px #0006, inset 0 2px 0 #fff;

@@ -6,6 +6,9 @@ pub const width = pitch * F64(row_size)
 pub const height = 350.0
 pub const oil_level = 178.0
 
+// app.css has the same figure, as --channel-aspect.
+expect (width / height).to_fixed(2) == "2.47"
+
 pub fn middle_of(place: Place) -> F64 { (F64(place) + 0.5) * pitch }
 
 // The place that's nearest to a point this far across the picture, from 0 to 1.

@@ -1,4 +1,13 @@
 .till {
+  /* From the top of the page to the last button of the fullest till, leaving out the sales. app.css
+     gives the sales the rest of the window. If you add a line to the till, add its height here,
+     which is about 1.25rem. Then run test/large_text.mjs. If that fails only with large text, have
+     app.css move the legend sooner. */
+  --height-by-text: 41.5rem;
+  /* The awning and the legend don't shrink with small text, so it's never taken as less than this. */
+  --least-height: 600px;
+  --height-without-sales: max(var(--height-by-text), var(--least-height));
+
   padding: 16px 18px 28px;
   background: #fffdf7;
   /* The paper is torn off along a row of teeth. */
@@ -25,29 +34,6 @@ h2 { margin: 0; font-family: var(--font-heading); font-size: 1.35rem; font-style
 }
 
 .takings dl { display: block; margin: 0; }
-
-/* Beside the fryer, the sales get the height that the rest of the till leaves in the window. A phone
-   on its side can be this wide, but not this tall. */
-@media screen and (width > 900px) and (height >= 600px) {
-  .takings { container-type: inline-size; }
-
-  .sales {
-    /* A reversed column stays scrolled to its end, where the newest sale is. */
-    display: flex;
-    flex-direction: column-reverse;
-    /* The awning and the legend don't shrink with small text. */
-    max-height: max(4.5lh, 100dvh - max(41.5rem, 600px));
-    overflow: hidden auto;
-    /* The scroll bar goes in the paper's margin, so that the prices stay in line with the total. */
-    margin-inline: -4px -14px;
-    padding-left: 4px;
-    outline-offset: -2px;
-    scrollbar-width: thin;
-    scrollbar-color: #a8907b transparent;
-  }
-
-  .sales dl { width: 100cqw; }
-}
 
 .marks, .rosettes { display: block; margin: 6px 0 0; color: #7a4b2c; font-family: var(--font-till); font-size: 0.82rem; }
 
